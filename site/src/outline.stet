@@ -1,0 +1,87 @@
+// The shape of a floe. Its corners are whole numbers of grains, so its area is exact, and so is the
+// answer to whether a point is on it. That's what lets the rules of a split be proved.
+
+// How many grains there are to one of the river's units of length.
+pub const grains = 16
+
+// An outline's `area` counts half squares of one grain, which keeps it a whole number.
+pub const area_per_square_unit = 2 * grains * grains
+
+pub const max_coordinate = 1_000_000
+pub type Coordinate = Int where -max_coordinate <= it <= max_coordinate
+
+pub data Point { x: Coordinate, y: Coordinate }
+pub data Edge { from: Point, to: Point }
+
+fn Edge.flipped(self) -> Edge { Edge { from: @to, to: @from } }
+
+// This edge's term of the shoelace formula.
+pub fn Edge.sweep(self) -> Int { @from.x * @to.y - @to.x * @from.y }
+
+// Whether a ray that goes right from `point` crosses this edge.
+fn Edge.is_right_of(self, point: Point) -> Bool {
+  (low, high) = if @from.y < @to.y { (@from, @to) } else { (@to, @from) }
+  low.y <= point.y < high.y
+    and (point.x - low.x) * (high.y - low.y) < (high.x - low.x) * (point.y - low.y)
+}
+
+// The edges that lead from `start` to `end`, by way of each of the `stops`.
+fn path(start: Point, stops: [Point], end: Point) -> List<Edge> {
+  claim result.size == stops.size + 1
+  claim result[0].from == start and result[stops.size].to == end
+  claim every i in 1..result.size { result[i - 1].to == result[i].from }
+
+  List.filled_by(stops.size + 1, i => Edge {
+    from: if i == 0 { start } else { stops[i - 1] },
+    to: if i == stops.size { end } else { stops[i] },
+  })
+}
+
+pub type Outline { pub readonly edges: List<Edge> }
+  // An outline is a closed ring: each edge starts where the one before it ended.
+  claim @edges.size > 0 and @edges[@edges.size - 1].to == @edges[0].from
+  claim every i in 1..@edges.size { @edges[i - 1].to == @edges[i].from }
+
+// The corners have to go clockwise on the screen, where y points down.
+pub fn Outline.new(corners: [Point]) -> Outline {
+  require corners.size > 0
+
+  Outline { edges: path(corners[0], corners[1..], corners[0]) }
+}
+
+pub fn Outline.area(self) -> Int { @edges.sum(edge => edge.sweep()) }
+
+// A point is inside if a ray from it crosses the outline an odd number of times.
+pub fn Outline.covers(self, point: Point) -> Bool { crossings(@edges, point) % 2 == 1 }
+
+fn crossings(edges: [Edge], point: Point) -> Int { edges.count(edge => edge.is_right_of(point)) }
+
+// The same path, walked from its other end.
+fn retrace(edges: [Edge]) -> List<Edge> {
+  claim result.size == edges.size
+  claim every i, edge in result { edge == edges[edges.size - 1 - i].flipped() }
+  claim result.sum(edge => edge.sweep()) == -edges.sum(edge => edge.sweep())
+  claim every point: Point { crossings(result, point) == crossings(edges, point) }
+
+  edges.reversed().map(edge => edge.flipped())
+}
+
+// A crack runs from the outline's corner number `start` to its corner number `end`.
+pub data Crack { start: Size, end: Size, bends: List<Point> } where start < end
+
+pub fn Outline.split(self, crack: Crack) -> (Outline, Outline) {
+  require crack.end < @edges.size
+  claim result.0.area() + result.1.area() == @area()
+
+  // Whatever stood on the whole is now on one piece, and not on the other.
+  claim every point: Point {
+    if @covers(point) { result.0.covers(point) != result.1.covers(point) }
+  }
+
+  there = path(@edges[crack.start].from, crack.bends, @edges[crack.end].from)
+  back = retrace(there)
+  (
+    Outline { edges: @edges[crack.start..crack.end] + back },
+    Outline { edges: @edges[..crack.start] + there + @edges[crack.end..] },
+  )
+}
