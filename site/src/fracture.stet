@@ -34,7 +34,7 @@ pub fn center_of(shape: Outline) -> Vec {
     moment += (to_vec(edge.from) + to_vec(edge.to)) * F64(edge.sweep())
   }
 
-  if shape.area() > 0 { moment / (3.0 * F64(shape.area())) } else { to_vec(shape.edges[0].from) }
+  if shape.area > 0 { moment / (3.0 * F64(shape.area)) } else { to_vec(shape.edges[0].from) }
 }
 
 fn distance_to_rim(shape: Outline, spot: Vec) -> F64 {

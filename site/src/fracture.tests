@@ -5,7 +5,7 @@ fn slab(roughness: F64 = 0.0) -> Outline {
   outline_through([vec(0, 0), vec(120, 0), vec(120, 60), vec(0, 60)], roughness: roughness)
 }
 
-fn square_units(shape: Outline) -> F64 { F64(shape.area()) / F64(area_per_square_unit) }
+fn square_units(shape: Outline) -> F64 { F64(shape.area) / F64(area_per_square_unit) }
 
 // The piece that she's on after landing at `aim`, and then the other one.
 fn pieces(shape: Outline, aim: Vec, heading: Vec) -> (Outline, Outline) {
@@ -69,9 +69,9 @@ test "each foothold cracks along the leap, into two real pieces, however often i
     }
 
     (hers, other) = pieces(shape, to_vec(paws), heading)
-    expect hers.area() > 0 and other.area() > 0
+    expect hers.area > 0 and other.area > 0
     expect is_untangled(hers) and is_untangled(other)
-    expect hers.area() * 5 > shape.area() * 2
+    expect hers.area * 5 > shape.area * 2
     shape = hers
   }
 }
@@ -80,5 +80,5 @@ test "a crack that grazes a rough rim doesn't cut through it" {
   shape = slab(roughness: 2.0)
   (hers, other) =
     pieces(shape, vec(each(6.0, 30.0, 100.0), 1), direction(F64(each(-8..=8)) / 100.0))
-  expect is_untangled(hers) and is_untangled(other) and other.area() > 0
+  expect is_untangled(hers) and is_untangled(other) and other.area > 0
 }

@@ -37,19 +37,31 @@ fn path(start: Point, stops: [Point], end: Point) -> List<Edge> {
   })
 }
 
-pub type Outline { pub readonly edges: List<Edge> }
-  // An outline is a closed ring: each edge starts where the one before it ended.
-  claim @edges.size > 0 and @edges[@edges.size - 1].to == @edges[0].from
-  claim every i in 1..@edges.size { @edges[i - 1].to == @edges[i].from }
+// Each edge starts where the one before it ended, and the last one ends where the first starts.
+spec fn is_ring(edges: [Edge]) -> Bool {
+  edges.size > 0
+    and edges[edges.size - 1].to == edges[0].from
+    and every i in 1..edges.size { edges[i - 1].to == edges[i].from }
+}
+
+spec fn shoelace(edges: [Edge]) -> Int { edges.sum(edge => edge.sweep()) }
+
+pub type Outline { pub readonly edges: List<Edge>, pub readonly area: Int }
+  claim @area == shoelace(@edges)
+  claim is_ring(@edges)
 
 // The corners have to go clockwise on the screen, where y points down.
 pub fn Outline.new(corners: [Point]) -> Outline {
   require corners.size > 0
 
-  Outline { edges: path(corners[0], corners[1..], corners[0]) }
+  enclose(path(corners[0], corners[1..], corners[0]))
 }
 
-pub fn Outline.area(self) -> Int { @edges.sum(edge => edge.sweep()) }
+fn enclose(take edges: List<Edge>) -> Outline {
+  proved require is_ring(edges)
+
+  Outline { area: edges.sum(edge => edge.sweep()), edges }
+}
 
 // A point is inside if a ray from it crosses the outline an odd number of times.
 pub fn Outline.covers(self, point: Point) -> Bool { crossings(@edges, point) % 2 == 1 }
@@ -60,7 +72,7 @@ fn crossings(edges: [Edge], point: Point) -> Int { edges.count(edge => edge.is_r
 fn retrace(edges: [Edge]) -> List<Edge> {
   claim result.size == edges.size
   claim every i, edge in result { edge == edges[edges.size - 1 - i].flipped() }
-  claim result.sum(edge => edge.sweep()) == -edges.sum(edge => edge.sweep())
+  claim shoelace(result) == -shoelace(edges)
   claim every point: Point { crossings(result, point) == crossings(edges, point) }
 
   edges.reversed().map(edge => edge.flipped())
@@ -71,7 +83,7 @@ pub data Crack { start: Size, end: Size, bends: List<Point> } where start < end
 
 pub fn Outline.split(self, crack: Crack) -> (Outline, Outline) {
   require crack.end < @edges.size
-  claim result.0.area() + result.1.area() == @area()
+  claim result.0.area + result.1.area == @area
 
   // Whatever stood on the whole is now on one piece, and not on the other.
   claim every point: Point {
@@ -79,9 +91,17 @@ pub fn Outline.split(self, crack: Crack) -> (Outline, Outline) {
   }
 
   there = path(@edges[crack.start].from, crack.bends, @edges[crack.end].from)
-  back = retrace(there)
-  (
-    Outline { edges: @edges[crack.start..crack.end] + back },
-    Outline { edges: @edges[..crack.start] + there + @edges[crack.end..] },
-  )
+  (before, between, after) =
+    (@edges[..crack.start], @edges[crack.start..crack.end], @edges[crack.end..])
+  spec new_edges = there
+  (inner, outer) = (between + retrace(there), before + there + after)
+
+  // Each old edge goes to one piece, and the crack goes to both, once in each direction.
+  prove @edges == before + between + after
+  prove every point: Point {
+    crossings(inner, point) + crossings(outer, point)
+      == crossings(@edges, point) + 2 * crossings(new_edges, point)
+  }
+
+  (enclose(inner), enclose(outer))
 }

@@ -5,8 +5,8 @@ fn ring(corners: [(Coordinate, Coordinate)]) -> Outline {
 fn square() -> Outline { ring([(0, 0), (10, 0), (10, 10), (0, 10)]) }
 
 test "an area counts half squares, wherever the shape lies" {
-  expect square().area() == 200
-  expect ring([(-50, 7), (-46, 7), (-50, 10)]).area() == 12
+  expect square().area == 200
+  expect ring([(-50, 7), (-46, 7), (-50, 10)]).area == 12
 }
 
 test "a square covers the points inside it and no others" {
@@ -22,7 +22,7 @@ test "a notch isn't covered" {
 
 test "a bent crack gives one piece what it takes from the other" {
   (upper, lower) = square().split(Crack { start: 0, end: 2, bends: [Point { x: 7, y: 3 }] })
-  expect (upper.area(), lower.area()) == (60, 140)
+  expect (upper.area, lower.area) == (60, 140)
   expect lower.covers(Point { x: 6, y: 4 }) and not upper.covers(Point { x: 6, y: 4 })
   expect upper.covers(Point { x: 9, y: 1 }) and not lower.covers(Point { x: 9, y: 1 })
 }
