@@ -1,0 +1,97 @@
+// All the ice on the river. It can drift and it can crack, and nothing else ever happens to it.
+import ./drift { drift }
+import ./floe { Floe }
+import ./fracture { crack_along, foothold, scramble, to_point, to_vec }
+import ./outline { Crack, Point }
+import ./plane { Vec, direction, distance, step_toward }
+import ./river { River }
+
+// A place to stand: an index into the floes, and a point in that floe's shape.
+pub data Footing { floe: Size, paws: Point }
+
+pub type Ice { pub readonly floes: List<Floe>, pub readonly starting_area: Int }
+  // No ice is ever made or lost.
+  claim @floes.sum(floe => floe.shape.area) == @starting_area
+
+pub fn Ice.new(take floes: List<Floe>) -> Ice {
+  Ice { starting_area: floes.sum(floe => floe.shape.area), floes }
+}
+
+pub fn Ice.is_under(self, footing: Footing) -> Bool {
+  footing.floe < @floes.size and @floes[footing.floe].shape.covers(footing.paws)
+}
+
+pub spec fn have_same_shapes(a: Ice, b: Ice) -> Bool {
+  a.floes.size == b.floes.size
+    and every i, floe in a.floes { identical(floe.shape, b.floes[i].shape) }
+}
+
+pub fn Ice.drift(edit self, river: River, time: F64, seconds: F64, steady: Int? = none) {
+  claim have_same_shapes(self, old self) and @starting_area == old @starting_area
+
+  drift(edit @floes, river, time, seconds, steady)
+}
+
+pub fn Ice.set_spin(edit self, floe: Size, spin: F64) {
+  claim have_same_shapes(self, old self) and @starting_area == old @starting_area
+
+  @floes[floe].motion.spin = spin
+}
+
+// Where a footing is on the river, now or after its floe has coasted for a while.
+pub fn Ice.place_of(self, footing: Footing, after: F64 = 0.0) -> Vec {
+  @floes[footing.floe].to_river(to_vec(footing.paws), after: after)
+}
+
+// Where she'd get a grip if she came down at `place`. Between two floes, she goes for the larger.
+pub fn Ice.footing_at(self, place: Vec) -> Footing? {
+  claim if result is some(footing) { @is_under(footing) }
+
+  var best: Footing? = none, best_area = 0
+  for i, floe in @floes {
+    invariant if best is some(footing) { @is_under(footing) }
+
+    if distance(place, floe.motion.position) > floe.radius + scramble { continue }
+    paws = foothold(floe.shape, floe.to_shape(place)) else continue
+    if floe.shape.area > best_area {
+      (best, best_area) = (Footing { floe: i, paws }, floe.shape.area)
+    }
+  }
+
+  best
+}
+
+// The crack from a leap that starts at `takeoff`, and lands on this footing `after` seconds from
+// now.
+pub fn Ice.crack_from(self, takeoff: Vec, footing: Footing, after: F64 = 0.0) -> Crack? {
+  claim if result is some(crack) { crack.end < @floes[footing.floe].shape.edges.size }
+
+  floe = @floes[footing.floe]
+  heading = try (@place_of(footing, after: after) - takeoff).normalize()
+  crack_along(floe.shape, footing.paws, heading.rotate(direction(-floe.motion.after(after).angle)))
+}
+
+// Splits a floe. The piece under her paws keeps its index, and the other piece goes last.
+pub fn Ice.split(edit self, footing: Footing, crack: Crack) {
+  proved require @is_under(footing)
+  require crack.end < @floes[footing.floe].shape.edges.size
+  spec before = old @floes
+  claim @floes.size == before.size + 1 and @starting_area == old @starting_area
+  claim @floes[footing.floe].shape.area + @floes[before.size].shape.area
+    == before[footing.floe].shape.area
+  claim @is_under(footing) and not @floes[before.size].shape.covers(footing.paws)
+  claim every i, floe in before { i == footing.floe or identical(@floes[i], floe) }
+
+  (hers, other) = @floes[footing.floe].split(crack, footing.paws)
+  @floes[footing.floe] = hers
+  @floes.push(other)
+}
+
+// A step toward a point of the same floe. She stays put if it would take her off the ice.
+pub fn Ice.step_from(self, footing: Footing, goal: Vec, length: F64) -> Footing {
+  claim result.floe == footing.floe
+  claim if @is_under(footing) { @is_under(result) }
+
+  next = Footing { ..footing, paws: to_point(step_toward(to_vec(footing.paws), goal, length)) }
+  if @is_under(next) { next } else { footing }
+}
