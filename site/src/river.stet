@@ -52,3 +52,6 @@ fn River.eddies(self, place: Vec, across: F64, along: F64) -> Vec {
   y = (place.y + half_length) * waves_y * pi / 2.0
   vec(waves_y * x.sin() * y.cos(), -waves_x * x.cos() * y.sin()) / max(waves_x, waves_y)
 }
+
+// A place to stand on the bank, just back from the water.
+pub fn River.lookout(self, bank: Bank, y: F64) -> Vec { vec(@shore(bank, y) + bank.side * 24.0, y) }

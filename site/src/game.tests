@@ -1,0 +1,146 @@
+import ./floe { Floe, slab }
+
+// The water is still, and about 300 wide, so a floe in the middle is one leap from either bank.
+const pond = River { half_width: 150.0, current: :wheel, speed: 0.0 }
+
+fn game_with(take floes: List<Floe>, litter: [Cub] = [:rowan]) -> Game {
+  Game(pond, Ice(floes), litter)
+}
+
+// This much ice lies out of the way, so that the game isn't over for want of any.
+fn spare_floe() -> Floe { slab(100, 100, vec(0, 250)) }
+
+fn Game.pass(edit self, seconds: F64) {
+  for _ in 0..(seconds * 100.0).round().to_int_clamped() { @advance(0.01) }
+}
+
+// Faces the target and gathers a jump that reaches it, without any time passing.
+fn Game.aim_at(edit self, target: Vec) {
+  way = target - @place()
+  turn = turn_between(@facing(), angle_of(way))
+  match copy @fox {
+    :watching(lookout) => {
+      @fox = :watching(Lookout { ..lookout, phase: (lookout.phase.sin() + turn / 1.1).asin() })
+    }
+    :riding(perch) => @fox = :riding(Perch { ..perch, outward: perch.outward + turn })
+    else => panic("she can't leap now")
+  }
+
+  @held_seconds = way.length() / 240.0 * 1.25
+}
+
+fn Game.leap_to(edit self, target: Vec) {
+  @aim_at(target)
+  @release()
+  while @fox is :leaping(_) { @advance(0.01) }
+}
+
+fn Game.finish_moving(edit self) {
+  while @fox is :trotting(_) | :swimming(_) { @advance(0.01) }
+}
+
+fn Game.capacities(self) -> List<Int> { @ice.floes.map(floe => floe.capacity()) }
+
+test "a landing in the middle halves a floe, and she rides the piece under her paws" {
+  var game = game_with([slab(100, 100, vec(0, 0))])
+  game.leap_to(vec(0, 0))
+  expect game.capacities() == [13, 11]
+  expect game.fox is :riding(perch) and perch.footing.floe == 0
+  expect distance(game.place(), vec(0, 0)) < 0.1
+}
+
+test "she faces outward from her floe, which turns her toward the cubs" {
+  var game = game_with([slab(100, 100, vec(0, 0))])
+  game.leap_to(vec(0, each(-30.0, 30.0)))
+  game.pass(0.5)
+  before = turn_between(game.facing(), 0.0).abs()
+  game.pass(0.5)
+  expect (before - turn_between(game.facing(), 0.0).abs()).is_near(0.42, 0.05)
+  expect turn_between(game.facing(), angle_of(game.place() - game.ice.floes[0].motion.position))
+      .abs()
+    < 0.05
+}
+
+test "ice that held before the crack gives way if her piece is too small" {
+  var game = game_with([slab(60, 60, vec(0, 0)), spare_floe()])
+  game.leap_to(vec(0, 0))
+  expect game.capacities() == [4, 25, 4] and game.swims == 1
+  expect game.take_events().last() is some(:splashed(_, true))
+  game.finish_moving()
+  expect game.place() == pond.lookout(:home, 0.0)
+}
+
+test "a piece that bears her alone doesn't bear her with a cub" {
+  var game = game_with([slab(80, 80, vec(0, -60)), slab(80, 80, vec(0, 60)), spare_floe()])
+  game.leap_to(vec(0, -60))
+  expect game.capacities()[0] == 8 and game.swims == 0
+  game.leap_to(vec(190, 0))
+  game.finish_moving()
+  expect game.family.load() == 10
+
+  game.leap_to(game.ice.floes[1].motion.position)
+  expect game.capacities()[1] == 8 and game.swims == 1
+  game.finish_moving()
+  expect game.place() == game.cub_place(0) and game.family.carried() == :rowan
+}
+
+test "she fetches the cub nearest to her landing, and wins when the last one is home" {
+  var game = game_with([slab(170, 170, vec(0, 0))], litter: [:pip, :sorrel])
+  for (y, cub) in [(40.0, Cub.sorrel), (40.0, Cub.pip)] {
+    expect game.ending() is none
+    for bank in [Bank.far, Bank.home] {
+      largest = game.ice.floes.max_by(floe => floe.shape.area) else panic("there's no ice")
+      game.leap_to(copy largest.motion.position)
+      game.leap_to(vec(bank.side * 165.0, y))
+      game.finish_moving()
+      expect game.family.carried() == if bank == :far { cub } else { none }
+    }
+  }
+
+  expect game.ending() == :all_home and game.leaps == 8
+}
+
+test "the third swim ends the game, but only once she's ashore" {
+  var game = game_with([spare_floe()])
+  for _ in 0..3 {
+    expect game.can_leap()
+    game.leap_to(vec(0, 0))
+    expect game.fox is :swimming(_) and game.ending() is none
+    game.finish_moving()
+  }
+
+  expect game.ending() == :too_cold
+  game.gather()
+  expect game.held_seconds is none
+}
+
+test "the game is over when no floe could bear the heaviest cub that's still away" {
+  expect game_with([slab(60, 60, vec(0, 0))], litter: [:pip, :rowan]).ending() == :too_little_ice
+  expect game_with([slab(60, 60, vec(0, 0))], litter: [:pip]).ending() is none
+}
+
+test "a tap turns her the other way, and a hold that has run back to nothing does nothing" {
+  var game = game_with([spare_floe()])
+  for held in [0.1, 2.45] {
+    game.gather()
+    game.pass(held)
+    game.release()
+    expect game.turning == -1.0 and game.leaps == 0 and game.held_seconds is none
+  }
+}
+
+test "she lands on the spot that she aimed at, though its floe is drifting" {
+  var floe = slab(100, 100, vec(0, 0))
+  floe.motion.velocity = vec(0, 60)
+  var game = game_with([floe])
+  game.leap_to(vec(0, -40))
+  expect game.fox is :riding(perch) and distance(to_vec(perch.footing.paws), vec(50, 10)) < 0.1
+}
+
+test "ice that drifts under a leap at open water catches her" {
+  var floe = slab(100, 100, vec(0, -65))
+  floe.motion.velocity = vec(0, 90)
+  var game = game_with([floe])
+  game.leap_to(vec(0, 0))
+  expect game.fox is :riding(_) and game.ice.floes.size == 2
+}

@@ -1,0 +1,139 @@
+// What happens in a game as time passes: she turns, flies, lands, trots and swims.
+part of game
+
+// Moves everything on by a moment.
+pub fn Game.advance(edit self, seconds: F64) {
+  require 0.0 <= seconds <= longest_step
+  claim @ice.starting_area == old @ice.starting_area
+
+  // Only a landing changes the shape of any ice.
+  claim if old @fox is not :leaping(_) { have_same_shapes(@ice, old @ice) }
+
+  // She can't get onto the ice without cracking it, and one landing makes just one more piece.
+  claim if old @fox is not :riding(_) and @fox is :riding(_) {
+    @ice.floes.size == old @ice.floes.size + 1
+  }
+
+  // Until she leaps, she stays on the same piece, however it's jostled.
+  claim if old @fox is :riding(before) {
+    @fox is :riding(after) and after.footing.floe == before.footing.floe
+  }
+
+  @time += seconds
+  @held_seconds = @held_seconds.map(held => held + seconds)
+  if @fox is :leaping(leap) { return @fly(copy leap, seconds) }
+
+  @ice.drift(@river, @time, seconds)
+  match copy @fox {
+    :watching(lookout) => {
+      @fox = :watching(Lookout { ..lookout, phase: lookout.phase + @turning_speed() * seconds })
+    }
+    :riding(perch) => @ride(perch, seconds)
+    :trotting(journey) => @trot(journey, seconds)
+    :swimming(journey) => @swim(journey, seconds)
+    :leaping(_) => {}
+  }
+}
+
+spec fn Game.can_stand_on(self, footing: Footing) -> Bool {
+  @ice.is_under(footing) and @ice.floes[footing.floe].bears(@family.load())
+}
+
+fn Game.turning_speed(self) -> F64 {
+  @turning * if @held_seconds is none { fox.turning_speed } else { fox.crouched_turning_speed }
+}
+
+fn Game.ride(edit self, perch: Perch, seconds: F64) {
+  proved require @can_stand_on(perch.footing)
+
+  spin = perch.spin + (@turning_speed() - perch.spin) * seconds * 8.0
+  @ice.set_spin(perch.footing.floe, spin)
+  footing = @ice.step_from(perch.footing, perch.stance, 70.0 * seconds)
+  @fox = :riding(Perch { ..perch, footing, spin })
+}
+
+fn Game.trot(edit self, journey: Journey, seconds: F64) {
+  place = step_toward(journey.place, journey.goal, fox.trotting_speed * seconds)
+  if place != journey.goal {
+    @fox = :trotting(Journey { ..journey, place })
+    return
+  }
+
+  @fox = :watching(Lookout { bank: journey.bank, place })
+  if journey.bank == :home {
+    if @family.put_down() is some(cub) { @events.push(:brought_home(cub)) }
+  } else if @cub_to_visit(place) is some(index) and @family.pick_up(index) is some(cub) {
+    @events.push(:picked_up(cub))
+  }
+}
+
+fn Game.swim(edit self, journey: Journey, seconds: F64) {
+  place = step_toward(journey.place, journey.goal, fox.swimming_speed * seconds)
+  onward = Journey { ..journey, place }
+  @fox = if @river.inland(journey.bank, place) >= 0.0 {
+    :trotting(onward)
+  } else {
+    :swimming(onward)
+  }
+}
+
+// The floe that she's aiming for holds its course, and time stops short at the landing. Both make
+// the leap turn out just as it was forecast.
+fn Game.fly(edit self, leap: Leap, seconds: F64) {
+  proved require @fox is :leaping(current) and identical(current, leap)
+
+  remaining = leap.duration - leap.elapsed
+  @ice.drift(@river, @time, min(seconds, remaining), steady: leap.footing?.floe)
+  if seconds < remaining {
+    @fox = :leaping(Leap { ..leap, elapsed: leap.elapsed + seconds })
+  } else if leap.footing is some(footing) {
+    @land_on_ice(leap.from, footing)
+  } else if @river.bank_at(leap.to) is some(bank) {
+    @events.push(:landed_ashore(leap.to))
+    @fox = :trotting(@journey(bank, leap.to))
+  } else if @ice.footing_at(leap.to) is some(lucky) {
+    @land_on_ice(leap.from, lucky)
+  } else {
+    @fall_in(leap.to, ice_gave_way: false)
+  }
+}
+
+fn Game.land_on_ice(edit self, takeoff: Vec, footing: Footing) {
+  proved require @fox is :leaping(leap) and (leap.footing else footing) == footing
+  proved require @ice.is_under(footing)
+
+  // Once the ice has cracked, she stays dry exactly when the piece under her paws bears the load.
+  claim if @ice.floes.size > old @ice.floes.size {
+    (@fox is :riding(perch) and perch.footing == footing) == @can_stand_on(footing)
+  }
+
+  place = @ice.place_of(footing)
+  crack = @ice.crack_from(takeoff, footing) else return @fall_in(place, ice_gave_way: false)
+  whole = @ice.floes[footing.floe]
+  @events.push(:cracked(crack.bends.map(bend => whole.to_river(to_vec(bend)))))
+  @ice.split(footing, crack)
+  if @ice.floes[footing.floe].bears(@family.load()) {
+    @settle(footing)
+  } else {
+    @fall_in(place, ice_gave_way: true)
+  }
+}
+
+// She faces outward, and the floe starts to turn her the short way round to where she's going.
+fn Game.settle(edit self, footing: Footing) {
+  proved require @can_stand_on(footing)
+
+  center = @ice.floes[footing.floe].center
+  outward = to_vec(footing.paws) - center
+  stance = center + outward.normalize_or_zero() * min(outward.length() / 2.0, 16.0)
+  @fox = :riding(Perch { footing, outward: angle_of(outward), stance })
+  onward = angle_of(vec(@destination().side, 0))
+  @turning = if turn_between(@facing(), onward) < 0.0 { -1.0 } else { 1.0 }
+}
+
+// She swims back to the bank that this crossing began from, and keeps hold of any cub.
+fn Game.fall_in(edit self, place: Vec, ice_gave_way: Bool = false) {
+  @fox = :swimming(@journey(if @destination() == :far { :home } else { :far }, place))
+  @events.push(:splashed(place, ice_gave_way))
+  @swims += 1
+}
