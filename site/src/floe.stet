@@ -83,8 +83,7 @@ pub fn Floe.split(self, crack: Crack, paws: Point) -> (Floe, Floe) {
     result.0.shape.covers(paws) and not result.1.shape.covers(paws)
   }
 
-  (first, second) = @shape.split(crack)
-  (hers, other) = if first.covers(paws) { (first, second) } else { (second, first) }
+  (hers, other) = @shape.split_under(crack, paws)
   (@piece(hers), @piece(other))
 }
 

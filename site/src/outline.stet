@@ -105,3 +105,11 @@ pub fn Outline.split(self, crack: Crack) -> (Outline, Outline) {
 
   (enclose(inner), enclose(outer))
 }
+
+// The same two pieces, with the one that covers `point` first.
+pub fn Outline.split_under(self, crack: Crack, point: Point) -> (Outline, Outline) {
+  require crack.end < @edges.size
+
+  (first, second) = @split(crack)
+  if first.covers(point) { (first, second) } else { (second, first) }
+}

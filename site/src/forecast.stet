@@ -1,0 +1,37 @@
+// What would come of letting go now. The page shows this while she gathers a jump.
+import ./floe { capacity_of }
+import ./fox { Leap }
+import ./game { Game }
+import ./ice { Footing }
+import ./outline { Crack, Outline }
+import ./plane { Vec }
+import ./river { Bank }
+
+pub type Landing = water | bank(Bank) | ice(Split)
+
+// `kept` is the piece that she'd be on, and `shed` is the other.
+pub data Split { footing: Footing, crack: Crack, kept: Outline, shed: Outline }
+
+pub fn Split.capacity(self) -> Int { capacity_of(@kept.area) }
+
+// `mark` is the spot that she's aiming at, where it is now.
+pub data Forecast { mark: Vec, landing: Landing, is_safe: Bool }
+
+pub fn forecast(game: Game) -> Forecast? {
+  leap = try game.planned_leap()
+  if split_by(game, leap) is some(split) {
+    is_safe = split.capacity() >= game.family.load()
+    Forecast { mark: game.ice.place_of(split.footing), landing: :ice(split), is_safe }
+  } else if game.river.bank_at(leap.to) is some(bank) {
+    Forecast { mark: leap.to, landing: :bank(bank), is_safe: true }
+  } else {
+    Forecast { mark: leap.to, landing: :water, is_safe: false }
+  }
+}
+
+fn split_by(game: Game, leap: Leap) -> Split? {
+  footing = try leap.footing
+  crack = try game.ice.crack_from(leap.from, footing, after: leap.duration)
+  (kept, shed) = game.ice.floes[footing.floe].shape.split_under(crack, footing.paws)
+  Split { footing, crack, kept, shed }
+}
