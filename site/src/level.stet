@@ -12,21 +12,21 @@ import ./river { Bank, Current, River, half_length }
 // There are `floes` floes, which bear from `least` up to `most` kilograms.
 pub table Level | title: Str | half_width: F64 | current: Current | speed: F64 | floes: Int
     | least: F64 | most: F64 | seed: Int | par: Int {
-  first_thaw   | "First Thaw"  | 300.0 | :wheel       | 16.0 | 12 | 20.0 | 56.0 | 1 | 8
-  alder_bend   | "Alder Bend"  | 350.0 | :back_eddies | 22.0 | 14 | 14.0 | 50.0 | 2 | 18
-  otter_race   | "Otter Race"  | 390.0 | :conveyor    | 34.0 | 17 | 10.0 | 42.0 | 3 | 28
-  three_giants | "The Giants"  | 390.0 | :wheel       | 26.0 | 7  | 14.0 | 90.0 | 4 | 28
-  clover_pool  | "Clover Pool" | 430.0 | :clover      | 30.0 | 20 | 8.0  | 40.0 | 5 | 40
-  last_ice     | "Last Ice"    | 450.0 | :back_eddies | 32.0 | 19 | 8.0  | 46.0 | 6 | 50
+  first_thaw  | "First Thaw"  | 300.0 | :wheel       | 16.0 | 10 | 18.0 | 44.0 | 1 | 8
+  alder_bend  | "Alder Bend"  | 350.0 | :back_eddies | 22.0 | 11 | 11.0 | 32.0 | 2 | 17
+  otter_race  | "Otter Race"  | 380.0 | :conveyor    | 34.0 | 13 | 9.0  | 33.0 | 3 | 29
+  the_giants  | "The Giants"  | 380.0 | :wheel       | 26.0 | 4  | 28.0 | 60.0 | 4 | 26
+  clover_pool | "Clover Pool" | 410.0 | :clover      | 30.0 | 15 | 8.0  | 33.0 | 5 | 41
+  last_ice    | "Last Ice"    | 430.0 | :back_eddies | 32.0 | 15 | 8.0  | 36.0 | 6 | 50
 }
 
 pub table litter(level: Level) -> List<Cub> {
-  :first_thaw   => [:pip]
-  :alder_bend   => [:sorrel, :rowan]
-  :otter_race   => [:pip, :rowan, :bramble]
-  :three_giants => [:bramble, :dumpling, :sorrel]
-  :clover_pool  => [:sorrel, :dumpling, :pip, :rowan]
-  :last_ice     => [:rowan, :pip, :dumpling, :sorrel, :bramble]
+  :first_thaw  => [:pip]
+  :alder_bend  => [:sorrel, :rowan]
+  :otter_race  => [:pip, :rowan, :bramble]
+  :the_giants  => [:bramble, :dumpling, :sorrel]
+  :clover_pool => [:sorrel, :dumpling, :pip, :rowan]
+  :last_ice    => [:rowan, :pip, :dumpling, :sorrel, :bramble]
 }
 
 pub fn Level.number(self) -> Int { Int(self) + 1 }
@@ -51,7 +51,7 @@ pub fn Level.start(self) -> Game {
 }
 
 // Besides its floes, each river has this many scraps that could never bear her.
-const brash_count = 8
+const brash_count = 12
 
 // Tries some places at random, and puts the floe in the one with the most room.
 fn place_floe(edit rng: Rng, river: River, others: [Floe], kilos: F64) -> Floe {
