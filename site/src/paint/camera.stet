@@ -1,0 +1,55 @@
+// Fits the pool into the window. On a tall screen it's turned, so that the den is at the bottom.
+import math { pi }
+import ../plane { Vec, direction, vec }
+import ../river { River, half_length }
+
+// This much of each bank always shows.
+const bank_depth = 105.0
+
+// The window's top and bottom are kept clear for the scoreboard and the hint, in pixels.
+const top_inset = 60.0
+const bottom_inset = 44.0
+
+// `size` is the window's, and `origin` is where in it the middle of the pool is. Both are in
+// pixels.
+pub data Camera { size: Vec, origin: Vec, scale: F64, angle: F64 }
+
+pub fn Camera.new(size: Vec, river: River) -> Camera {
+  room = vec(size.x, max(size.y - top_inset - bottom_inset, size.y / 2.0))
+  (across, along) = (2.0 * (river.half_width + bank_depth), 2.0 * (half_length + 14.0))
+  is_tall = room.y > room.x
+  scale = if is_tall {
+    min(room.x / along, room.y / across)
+  } else {
+    min(room.x / across, room.y / along)
+  }
+
+  Camera {
+    size,
+    origin: vec(size.x, size.y + top_inset - bottom_inset) / 2.0,
+    scale: max(scale, 0.05),
+    angle: if is_tall { -pi / 2.0 } else { 0.0 },
+  }
+}
+
+pub fn Camera.to_screen(self, place: Vec) -> Vec {
+  @origin + place.rotate(direction(@angle)) * @scale
+}
+
+// The direction on the river that's down on the screen. Shadows fall that way.
+pub fn Camera.down(self) -> Vec { vec(0, 1).rotate(direction(-@angle)) }
+
+// Everything that shows is within this far of the pool's middle, in x and in y.
+pub fn Camera.extent(self) -> Vec {
+  (@size / (2.0 * @scale)).rotate(direction(@angle)).abs() + 40.0
+}
+
+test "the whole pool shows, with the den on the left of a wide window or at the foot of a tall one" {
+  river = River { half_width: 395.0, current: :wheel, speed: 0.0 }
+  wide = Camera(vec(1000, 900), river)
+  expect wide.to_screen(vec(-500, 0)) == vec(0, 458)
+
+  tall = Camera(vec(400, 604), river)
+  expect (tall.to_screen(vec(-500, 0)) - vec(200, 560)).length() < 1e-9
+  expect (tall.to_screen(tall.down() * 2.0) - vec(200, 311)).length() < 1e-9
+}

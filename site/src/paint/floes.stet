@@ -1,0 +1,89 @@
+// The ice. Its color tells how it would take a landing, with the load that she has now.
+import browser
+import ./camera { Camera }
+import ./light { Light }
+import ./pen { Pen, fill, fill_oval, placed, stroke, stroke_line }
+import ../floe { Floe }
+import ../outline { Outline, grains }
+import ../plane { Vec, direction, scatter, vec }
+
+// Sound ice could be halved and still bear her. Fragile ice bears her only if she clips its edge.
+pub type Soundness = sound | fragile | thin
+
+pub fn soundness_of(floe: Floe, load: Int) -> Soundness {
+  if floe.bears(2 * load) { :sound } else if floe.bears(load) { :fragile } else { :thin }
+}
+
+pub fn paint_floes(pen: Pen, camera: Camera, floes: [Floe], load: Int, light: Light) {
+  // The edges all go down first, so that none lies over its neighbor's top.
+  for floe in floes {
+    is_thin = soundness_of(floe, load) == :thin
+    on_floe(
+      pen,
+      floe,
+      () => {
+        trace_outline(pen, floe.shape)
+        stroke(pen, if is_thin { "rgb(120 220 235 / 0.07)" } else { "rgb(120 220 235 / 0.16)" }, 11)
+        if not is_thin { fill(pen, "#6aa5c4") }
+      },
+      offset: camera.down() * if is_thin { 1.0 } else { 5.0 },
+    )
+  }
+
+  for floe in floes {
+    on_floe(pen, floe, () => paint_top(pen, floe, soundness_of(floe, load), light))
+  }
+}
+
+// Draws in the frame of the floe's shape.
+pub fn on_floe(pen: Pen, floe: Floe, draw: fn(), offset: Vec = vec(0, 0)) {
+  placed(pen, floe.to_river(vec(0, 0)) + offset, draw, angle: floe.motion.angle)
+}
+
+pub fn trace_outline(pen: Pen, shape: Outline) {
+  pen.begin_path()
+  for edge in shape.edges {
+    pen.line_to(F64(edge.from.x) / F64(grains), F64(edge.from.y) / F64(grains))
+  }
+
+  pen.close_path()
+}
+
+fn paint_top(pen: Pen, floe: Floe, soundness: Soundness, light: Light) {
+  trace_outline(pen, floe.shape)
+  if soundness == :thin {
+    fill(pen, "rgb(160 205 230 / 0.3)")
+    stroke(pen, "rgb(200 232 250 / 0.45)", 1.0)
+    return
+  }
+
+  fill(pen, if soundness == :sound { "#f3f9fd" } else { "#a9d6ec" })
+  pen.clip()
+  stroke(pen, if soundness == :sound { "#dcecf7" } else { "#bfe2f3" }, 11)
+  stroke(pen, "#ffffff", 2.5)
+  paint_wind_marks(pen, floe)
+}
+
+// The marks lie on a grid in the shape's frame, so a crack runs through them and leaves them be.
+fn paint_wind_marks(pen: Pen, floe: Floe) {
+  spacing = 26.0
+  cells = (floe.radius / spacing).ceil().to_int_clamped(0, 10)
+  pen.begin_path()
+  for column in -cells..=cells {
+    for row in -cells..=cells {
+      x = (floe.center.x / spacing).round() + F64(column)
+      y = (floe.center.y / spacing).round() + F64(row)
+      start = vec(x + scatter(x, y), y + scatter(y, x + 0.5)) * spacing
+      length = 2.0 + scatter(x + 0.3, y).powi(2) * 16.0
+      pen.move_to(start.x, start.y)
+      pen.quadratic_curve_to(
+        start.x + length / 2.0,
+        start.y - length / 5.0,
+        start.x + length,
+        start.y,
+      )
+    }
+  }
+
+  stroke(pen, "rgb(110 160 200 / 0.2)", 1.4)
+}
