@@ -1,9 +1,29 @@
-import test_tabs { open_tab, role, wait }
+import test_tabs { TestColor }
+import ./forecast { forecast }
+import ./plane { vec }
+import ./twin { Twin, color_at, pass, press, release, river }
 
 with test_tabs
 
-test "the river runs" {
-  tab = open_tab("/")
-  wait(1s)
-  expect tab.is_visible(role(:img, "The river"))
+fn is_fur(color: TestColor) -> Bool { color.r > 200 and 70 < color.g < 130 and color.b < 60 }
+
+fn is_green(color: TestColor) -> Bool { color.g > color.r + 40 and color.g > color.b }
+
+fn is_white(color: TestColor) -> Bool { color.r > 220 and color.g > 230 and color.b > 240 }
+
+test "holding Space shows the piece that she'd keep, and letting go puts her on it" {
+  var twin = Twin()
+  bank = twin.game.place()
+  expect is_fur(color_at(twin, bank))
+
+  press(edit twin)
+  pass(edit twin, 12)
+  :ice(split) = forecast(twin.game)?.landing else panic("she isn't aiming at ice")
+  kept = twin.game.ice.floes[split.footing.floe].motion.position - vec(0, 30)
+  expect is_green(color_at(twin, kept))
+
+  release(edit twin)
+  pass(edit twin, 40)
+  expect is_fur(color_at(twin, twin.game.place())) and not is_fur(color_at(twin, bank))
+  expect is_white(color_at(twin, twin.game.ice.floes[0].motion.position + vec(0, 30)))
 }

@@ -1,9 +1,36 @@
-// The page's state: which river is being played, and the game on it.
+// The page's state: which river is being played, the game on it, and the one button.
 import ./drift { longest_step }
 import ./level { Level }
 
 pub var level = Level.first_thaw
 pub var game = Level.first_thaw.start()
 
-// A hidden tab gets no frames, so a long gap counts as a short one.
-pub fn tick(elapsed: F64) { @game.advance(elapsed.clamp(0.0, longest_step)) }
+pub type Button = space | pointer(id: Int)
+
+// Only the button that began a jump can end it, so a second finger does no harm.
+var held_button: Button? = none
+
+pub fn press(button: Button) {
+  if @held_button is none { @held_button = button }
+  @game.gather()
+}
+
+pub fn release(button: Button) {
+  if @held_button != button { return }
+  @held_button = none
+  @game.release()
+}
+
+// Forgets the hold, without leaping.
+pub fn call_off() {
+  @held_button = none
+  @game.relax()
+}
+
+pub fn tick(seconds: F64) {
+  // A hidden tab gets no frames, so a long gap counts as a short one.
+  @game.advance(seconds.clamp(0.0, longest_step))
+
+  // A button that went down while she was busy takes effect as soon as she's ready.
+  if @held_button is not none { @game.gather() }
+}

@@ -1,7 +1,6 @@
 // The ice. Its color tells how it would take a landing, with the load that she has now.
 import browser
 import ./camera { Camera }
-import ./light { Light }
 import ./pen { Pen, fill, fill_oval, placed, stroke, stroke_line }
 import ../floe { Floe }
 import ../outline { Outline, grains }
@@ -14,7 +13,7 @@ pub fn soundness_of(floe: Floe, load: Int) -> Soundness {
   if floe.bears(2 * load) { :sound } else if floe.bears(load) { :fragile } else { :thin }
 }
 
-pub fn paint_floes(pen: Pen, camera: Camera, floes: [Floe], load: Int, light: Light) {
+pub fn paint_floes(pen: Pen, camera: Camera, floes: [Floe], load: Int) {
   // The edges all go down first, so that none lies over its neighbor's top.
   for floe in floes {
     is_thin = soundness_of(floe, load) == :thin
@@ -31,7 +30,7 @@ pub fn paint_floes(pen: Pen, camera: Camera, floes: [Floe], load: Int, light: Li
   }
 
   for floe in floes {
-    on_floe(pen, floe, () => paint_top(pen, floe, soundness_of(floe, load), light))
+    on_floe(pen, floe, () => paint_top(pen, floe, soundness_of(floe, load)))
   }
 }
 
@@ -49,7 +48,7 @@ pub fn trace_outline(pen: Pen, shape: Outline) {
   pen.close_path()
 }
 
-fn paint_top(pen: Pen, floe: Floe, soundness: Soundness, light: Light) {
+fn paint_top(pen: Pen, floe: Floe, soundness: Soundness) {
   trace_outline(pen, floe.shape)
   if soundness == :thin {
     fill(pen, "rgb(160 205 230 / 0.3)")

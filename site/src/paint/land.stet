@@ -116,15 +116,7 @@ fn paint_weir(pen: Pen, camera: Camera, river: River, light: Light, end: F64) {
     radius = 10.0 + scatter(seed, 1.0).powi(2) * 17.0
     y = end * (half_length + radius * 0.8 + scatter(seed, 3.0) * 9.0)
     place = vec((F64(i) + scatter(seed, 2.0) * 0.6) * 46.0, y)
-    for side in [-1.0, 1.0] {
-      wake = [
-        place + vec(side * radius, 0),
-        place + vec(side * (radius + 3.0), 12),
-        place + vec(side * radius * 0.8, 30),
-      ]
-      stroke_line(pen, wake, "rgb(255 255 255 / 0.12)", 2.5)
-    }
-
+    fill_polygon(pen, lump(place + vec(0, 4), radius + 7.0, seed), "rgb(255 255 255 / 0.07)")
     fill_polygon(pen, lump(place, radius + 3.0, seed), "rgb(255 255 255 / 0.14)")
     paint_rock(pen, camera, light, lump(place, radius, seed))
   }

@@ -6,10 +6,15 @@ import ../plane { Vec }
 
 pub type Pen = CanvasRenderingContext2D
 
-// Makes the pen draw in the river's units, on a canvas with `density` dots to a pixel.
-pub fn look_through(pen: Pen, camera: Camera, density: F64) {
+// Makes the pen draw in the window's pixels, on a canvas with `density` dots to a pixel.
+pub fn use_pixels(pen: Pen, density: F64) {
   pen.reset_transform()
   pen.scale(density, density)
+}
+
+// Makes the pen draw in the river's units.
+pub fn look_through(pen: Pen, camera: Camera, density: F64) {
+  use_pixels(pen, density)
   pen.translate(camera.origin.x, camera.origin.y)
   pen.rotate(camera.angle)
   pen.scale(camera.scale, camera.scale)

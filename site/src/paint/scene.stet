@@ -1,10 +1,14 @@
 // Paints a whole frame, from the water up.
 import browser
+import ./aim
+import ./foxes
+import ./labels
+import ../forecast { forecast }
 import ./camera { Camera }
 import ./floes { paint_floes }
 import ./land { paint_land }
 import ./light { Light }
-import ./pen { Pen, look_through }
+import ./pen { Pen, look_through, use_pixels }
 import ./water { paint_water }
 import ../game { Game }
 import ../plane { vec }
@@ -28,7 +32,8 @@ pub fn Painter.new(canvas: HTMLCanvasElement) -> Painter? {
   }
 }
 
-fn Painter.prepare(edit self, setting: Setting) {
+// Sizes the canvas and paints the land afresh, if the setting has changed.
+pub fn Painter.prepare(edit self, setting: Setting) {
   if @setting == setting { return }
   @setting = setting
   dots = setting.camera.size * setting.density
@@ -41,15 +46,33 @@ fn Painter.prepare(edit self, setting: Setting) {
   paint_land(@land, setting.camera, setting.river, setting.light)
 }
 
-pub fn Painter.paint(edit self, game: Game, light: Light) {
-  setting = Setting(game.river, light)
-  @prepare(setting)
-  (pen, camera) = (@pen, setting.camera)
+pub fn Painter.paint(self, game: Game) {
+  setting = @setting else return
+  (pen, camera, light) = (@pen, setting.camera, setting.light)
+  outlook = forecast(game)
 
   look_through(pen, camera, setting.density)
   paint_water(pen, camera, game.river, light, game.time)
-  paint_floes(pen, camera, game.ice.floes, game.family.load(), light)
+  if game.fox is :swimming(_) { foxes.paint_swimmer(pen, game) }
+  paint_floes(pen, camera, game.ice.floes, game.family.load())
   @lay_land()
+  if outlook is some(it) and it.landing is :ice(split) {
+    aim.paint_split(pen, game, split, it.is_safe)
+  }
+
+  use_pixels(pen, setting.density)
+  labels.paint_capacities(pen, camera, game)
+  labels.paint_cub_names(pen, camera, game)
+
+  look_through(pen, camera, setting.density)
+  foxes.paint_cubs(pen, camera, game)
+  if game.can_leap() { aim.paint_sightline(pen, game) }
+  if game.fox is not :swimming(_) { foxes.paint_fox(pen, camera, game, game.facing()) }
+  if outlook is some(it) {
+    aim.paint_mark(pen, game, it)
+    use_pixels(pen, setting.density)
+    labels.paint_verdict(pen, camera, it)
+  }
 }
 
 fn Painter.lay_land(self) {

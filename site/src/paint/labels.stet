@@ -1,0 +1,66 @@
+// The numbers and names on the river. They're drawn in pixels, so they stay upright and legible.
+import browser
+import ./camera { Camera }
+import ./foxes { waiting_place }
+import ./pen { Pen, fill }
+import ../family { fox_kilos }
+import ../forecast { Forecast }
+import ../game { Game }
+import ../plane { Vec, vec }
+
+const typeface = "ui-rounded, system-ui, sans-serif"
+
+// Each floe that could bear her alone says how many kilograms it bears, unless she's standing
+// there.
+pub fn paint_capacities(pen: Pen, camera: Camera, game: Game) {
+  pen.font = "700 {max(15.0 * camera.scale, 11.0).to_fixed(0)}px {typeface}"
+  for i, floe in game.ice.floes {
+    if not floe.bears(fox_kilos) or (game.fox is :riding(perch) and perch.footing.floe == i) {
+      continue
+    }
+
+    color = if floe.bears(game.family.load()) {
+      "rgb(38 92 135 / 0.75)"
+    } else {
+      "rgb(215 238 252 / 0.7)"
+    }
+
+    write(pen, "{floe.capacity()}", camera.to_screen(floe.motion.position), color)
+  }
+}
+
+pub fn paint_cub_names(pen: Pen, camera: Camera, game: Game) {
+  pen.font = "700 {max(12.0 * camera.scale, 10.0).to_fixed(0)}px {typeface}"
+  gap = max(14.0 * camera.scale, 11.0)
+  for i, member in game.family.members {
+    if member.whereabouts != :waiting { continue }
+    place = camera.to_screen(waiting_place(game, i) + vec(12, 0) - camera.down() * 34.0)
+    write(pen, member.cub.title, place - vec(0, gap / 2.0), "#3d2c33")
+    write(pen, "{member.cub.kilos} kg", place + vec(0, gap / 2.0), "#8c3d10")
+  }
+}
+
+// A tag above the mark, with what her piece would bear.
+pub fn paint_verdict(pen: Pen, camera: Camera, forecast: Forecast) {
+  :ice(split) = forecast.landing else return
+  words = if forecast.is_safe {
+    "bears {split.capacity()} kg"
+  } else {
+    "only {split.capacity()} kg"
+  }
+
+  place = camera.to_screen(forecast.mark) - vec(0, 18.0 + 14.0 * camera.scale)
+  pen.font = "700 13px {typeface}"
+  width = pen.measure_text(words).width + 18.0
+  pen.begin_path()
+  pen.round_rect(place.x - width / 2.0, place.y - 11.0, width, 22, 11)
+  fill(pen, if forecast.is_safe { "#0b6e47" } else { "#b01f36" })
+  write(pen, words, place, "white")
+}
+
+fn write(pen: Pen, words: Str, place: Vec, color: Str) {
+  pen.text_align = :center
+  pen.text_baseline = :middle
+  pen.fill_style = color
+  pen.fill_text(words, place.x, place.y)
+}

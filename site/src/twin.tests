@@ -1,0 +1,40 @@
+// A page, and a game of the test's own that's given the same frames and the same presses. The tests
+// compare what the page shows with what the twin says is so.
+import test_tabs { BrowserTab, TestColor, open_blank_tab, role, wait }
+import ./game { Game }
+import ./level { Level }
+import ./paint/camera { Camera }
+import ./plane { Vec, vec }
+
+pub data Twin { tab: BrowserTab, game: Game, window: Vec }
+
+pub fn river() -> Text { role(:img, "The river") }
+
+pub fn Twin.new(width: Int = 820, height: Int = 772) -> Twin {
+  tab = open_blank_tab()
+  tab.resize(width, height)
+  tab.set_frame_rate(20)
+  tab.visit("/")
+  wait(50ms)
+  Twin { tab, game: Level.first_thaw.start(), window: vec(F64(width), F64(height)) }
+}
+
+pub fn pass(edit twin: Twin, frames: Int) {
+  for _ in 0..frames { twin.game.advance(0.05) }
+  wait(50ms * frames)
+}
+
+pub fn press(edit twin: Twin) {
+  twin.tab.key_down("space")
+  twin.game.gather()
+}
+
+pub fn release(edit twin: Twin) {
+  twin.tab.key_up("space")
+  twin.game.release()
+}
+
+pub fn color_at(twin: Twin, place: Vec) -> TestColor {
+  pixel = Camera(twin.window, twin.game.river).to_screen(place)
+  twin.tab.color_at(river(), pixel.x, pixel.y)
+}
