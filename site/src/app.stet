@@ -2,6 +2,7 @@
 import browser
 import ./paint/light { light_of }
 import ./paint/scene { Painter, Setting }
+import ./scoreboard { Scoreboard }
 import ./session
 
 fn animate(canvas: HTMLCanvasElement) {
@@ -38,5 +39,6 @@ view Page() {
       on.pointercancel={session.call_off()}
       on.contextmenu.prevent={}
     ></canvas>
+    <Scoreboard/>
   </main>
 }

@@ -1,9 +1,14 @@
 // The page's state: which river is being played, the game on it, and the one button.
+import ./coach { Coach }
 import ./drift { longest_step }
 import ./level { Level }
 
 pub var level = Level.first_thaw
 pub var game = Level.first_thaw.start()
+
+var coach = Coach()
+
+pub live advice = @coach.advice(@game)
 
 pub type Button = space | pointer(id: Int)
 
@@ -33,4 +38,5 @@ pub fn tick(seconds: F64) {
 
   // A button that went down while she was busy takes effect as soon as she's ready.
   if @held_button is not none { @game.gather() }
+  for event in @game.take_events() { @coach.notice(event, @game.time) }
 }

@@ -1,6 +1,7 @@
 // A page, and a game of the test's own that's given the same frames and the same presses. The tests
 // compare what the page shows with what the twin says is so.
 import test_tabs { BrowserTab, TestColor, open_blank_tab, role, wait }
+import ./autopilot { Autopilot }
 import ./game { Game }
 import ./level { Level }
 import ./paint/camera { Camera }
@@ -37,4 +38,20 @@ pub fn release(edit twin: Twin) {
 pub fn color_at(twin: Twin, place: Vec) -> TestColor {
   pixel = Camera(twin.window, twin.game.river).to_screen(place)
   twin.tab.color_at(river(), pixel.x, pixel.y)
+}
+
+// Lets the autopilot play, by pressing Space on the page, until the condition is met.
+pub fn play_until(edit twin: Twin, is_done: fn(Game) -> Bool) {
+  var pilot = Autopilot(), frames_owed = 0
+  while not is_done(twin.game) {
+    expect twin.game.time < 120.0
+    move = pilot.choose(twin.game, 0.05)
+    if move != :wait { wait(50ms * replace(edit frames_owed, 0)) }
+    if move is :press | :tap { press(edit twin) }
+    if move is :release | :tap { release(edit twin) }
+    twin.game.advance(0.05)
+    frames_owed += 1
+  }
+
+  wait(50ms * frames_owed)
 }

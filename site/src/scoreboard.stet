@@ -1,0 +1,49 @@
+// The figures along the top of the screen, and the advice at its foot.
+import ./family { Member, Whereabouts }
+import ./game { max_swims }
+import ./session
+import icons { Icon }
+
+pub view Scoreboard() {
+  // The game changes at every frame, but these seldom do.
+  live members = session.game.family.members
+  live load = session.game.family.load()
+  live leaps = session.game.leaps
+  live warmth = max_swims - session.game.swims
+
+  <header class="scoreboard">
+    <h1><small>"{session.level.number()}"</small> " {session.level.title}"</h1>
+    <ul class="cubs" aria-label="Cubs">
+      for i, member in @members key i { <CubChip member={member}/> }
+    </ul>
+    <dl>
+      <div><dt>"Load"</dt><dd id="load">"{@load} kg"</dd></div>
+      <div><dt>"Leaps"</dt><dd id="leaps">"{@leaps}" <small>" / {session.level.par}"</small></dd></div>
+      <div>
+        <dt>"Warmth"</dt>
+        <dd>
+          <span id="warmth" role="img" aria-label="{@warmth} of {max_swims}">
+            for flame in 0..max_swims {
+              <span class.spent={flame >= @warmth}><Icon name={icons.flame}/></span>
+            }
+          </span>
+        </dd>
+      </div>
+    </dl>
+  </header>
+  <p class="advice" role="status">{session.advice}</p>
+}
+
+view CubChip(member: Member) {
+  <li class="cub-{member.whereabouts.name}">
+    <Icon name={if member.whereabouts == :home { icons.house } else { icons.paw_print }}/>
+    <span class="cub-name">{member.cub.title}</span>
+    <span class="sr-only">" {describe(member.whereabouts)}"</span>
+  </li>
+}
+
+table describe(whereabouts: Whereabouts) -> Str {
+  :waiting => "is waiting"
+  :carried => "is being carried"
+  :home => "is home"
+}
