@@ -13,7 +13,7 @@ fn animate(canvas: HTMLCanvasElement) {
     session.tick((now - last_frame) / 1000.0)
     last_frame = now
     painter.prepare(Setting(session.game.river, light_of(session.level)))
-    painter.paint(session.game)
+    painter.paint(session.game, session.drawn_facing, session.flourishes)
   }
 }
 

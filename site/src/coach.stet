@@ -10,8 +10,8 @@ pub fn Coach.new() -> Coach { Coach {} }
 
 pub fn Coach.notice(edit self, event: Event, time: F64) {
   match event {
-    :leapt(_) => @last_leap_time = time
-    :splashed(_, ice_gave_way) => @did_ice_give_way = ice_gave_way
+    :leapt => @last_leap_time = time
+    :splashed(ice_gave_way) => @did_ice_give_way = ice_gave_way
     else => {}
   }
 }

@@ -7,7 +7,7 @@ test "the advice follows the game" {
   game.gather()
   for _ in 0..12 { game.advance(0.05) }
   game.release()
-  coach.notice(:leapt(game.place()), game.time)
+  coach.notice(:leapt, game.time)
   for _ in 0..490 { game.advance(0.05) }
   expect coach.advice(game).starts_with("She faces outward")
   for _ in 0..20 { game.advance(0.05) }

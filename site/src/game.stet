@@ -16,11 +16,11 @@ pub type Ending = all_home | too_cold | too_little_ice
 
 // The things that the page marks with a sound or a flourish.
 pub type Event =
-  | leapt(place: Vec)
+  | leapt
   | turned
   | cracked(along: List<Vec>)
-  | splashed(place: Vec, ice_gave_way: Bool)
-  | landed_ashore(place: Vec)
+  | splashed(ice_gave_way: Bool)
+  | landed_ashore
   | picked_up(Cub)
   | brought_home(Cub)
 
@@ -152,7 +152,7 @@ pub fn Game.planned_leap(self) -> Leap? {
 pub fn Game.release(edit self) {
   held_seconds = @held_seconds else return
   if @planned_leap() is some(leap) {
-    @events.push(:leapt(leap.from))
+    @events.push(:leapt)
     @fox = :leaping(leap)
     @leaps += 1
   } else if held_seconds < fox.tap_seconds {

@@ -65,7 +65,7 @@ test "ice that held before the crack gives way if her piece is too small" {
   var game = game_with([slab(60, 60, vec(0, 0)), spare_floe()])
   game.leap_to(vec(0, 0))
   expect game.capacities() == [4, 25, 4] and game.swims == 1
-  expect game.take_events().last() is some(:splashed(_, true))
+  expect game.take_events().last() is some(:splashed(true))
   game.finish_moving()
   expect game.place() == pond.lookout(:home, 0.0)
 }

@@ -89,7 +89,7 @@ fn Game.fly(edit self, leap: Leap, seconds: F64) {
   } else if leap.footing is some(footing) {
     @land_on_ice(leap.from, footing)
   } else if @river.bank_at(leap.to) is some(bank) {
-    @events.push(:landed_ashore(leap.to))
+    @events.push(:landed_ashore)
     @fox = :trotting(@journey(bank, leap.to))
   } else if @ice.footing_at(leap.to) is some(lucky) {
     @land_on_ice(leap.from, lucky)
@@ -134,6 +134,6 @@ fn Game.settle(edit self, footing: Footing) {
 // She swims back to the bank that this crossing began from, and keeps hold of any cub.
 fn Game.fall_in(edit self, place: Vec, ice_gave_way: Bool = false) {
   @fox = :swimming(@journey(if @destination() == :far { :home } else { :far }, place))
-  @events.push(:splashed(place, ice_gave_way))
+  @events.push(:splashed(ice_gave_way))
   @swims += 1
 }

@@ -1,8 +1,8 @@
 // The figures along the top of the screen, and the advice at its foot.
+import icons { Icon }
 import ./family { Member, Whereabouts }
 import ./game { max_swims }
 import ./session
-import icons { Icon }
 
 pub view Scoreboard() {
   // The game changes at every frame, but these seldom do.
@@ -18,7 +18,9 @@ pub view Scoreboard() {
     </ul>
     <dl>
       <div><dt>"Load"</dt><dd id="load">"{@load} kg"</dd></div>
-      <div><dt>"Leaps"</dt><dd id="leaps">"{@leaps}" <small>" / {session.level.par}"</small></dd></div>
+      <div>
+        <dt>"Leaps"</dt><dd id="leaps">"{@leaps}" <small>" / {session.level.par}"</small></dd>
+      </div>
       <div>
         <dt>"Warmth"</dt>
         <dd>
@@ -45,5 +47,5 @@ view CubChip(member: Member) {
 table describe(whereabouts: Whereabouts) -> Str {
   :waiting => "is waiting"
   :carried => "is being carried"
-  :home => "is home"
+  :home    => "is home"
 }

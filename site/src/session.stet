@@ -2,11 +2,17 @@
 import ./coach { Coach }
 import ./drift { longest_step }
 import ./level { Level }
+import ./paint/flourishes { Flourish, grow_older }
+import ./plane { turn_between }
 
 pub var level = Level.first_thaw
 pub var game = Level.first_thaw.start()
 
 var coach = Coach()
+pub var flourishes = List<Flourish>()
+
+// This trails a little behind the way that she faces, so that she never spins round in one frame.
+pub var drawn_facing = 0.0
 
 pub live advice = @coach.advice(@game)
 
@@ -32,11 +38,18 @@ pub fn call_off() {
   @game.relax()
 }
 
-pub fn tick(seconds: F64) {
+pub fn tick(elapsed: F64) {
   // A hidden tab gets no frames, so a long gap counts as a short one.
-  @game.advance(seconds.clamp(0.0, longest_step))
+  seconds = elapsed.clamp(0.0, longest_step)
+  @game.advance(seconds)
 
   // A button that went down while she was busy takes effect as soon as she's ready.
   if @held_button is not none { @game.gather() }
-  for event in @game.take_events() { @coach.notice(event, @game.time) }
+
+  @drawn_facing += turn_between(@drawn_facing, @game.facing()) * seconds * 18.0
+  grow_older(edit @flourishes, seconds)
+  for event in @game.take_events() {
+    @coach.notice(event, @game.time)
+    @flourishes.push(Flourish { event, place: @game.place() })
+  }
 }

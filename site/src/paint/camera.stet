@@ -7,7 +7,7 @@ import ../river { River, half_length }
 const bank_depth = 105.0
 
 // The window's top and bottom are kept clear for the scoreboard and the hint, in pixels.
-const top_inset = 60.0
+pub const top_inset = 60.0
 const bottom_inset = 44.0
 
 // `size` is the window's, and `origin` is where in it the middle of the pool is. Both are in

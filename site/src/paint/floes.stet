@@ -14,6 +14,9 @@ pub fn soundness_of(floe: Floe, load: Int) -> Soundness {
 }
 
 pub fn paint_floes(pen: Pen, camera: Camera, floes: [Floe], load: Int) {
+  // Wide strokes round so many corners are much quicker to draw without round joins.
+  pen.line_join = :bevel
+
   // The edges all go down first, so that none lies over its neighbor's top.
   for floe in floes {
     is_thin = soundness_of(floe, load) == :thin
@@ -51,7 +54,7 @@ pub fn trace_outline(pen: Pen, shape: Outline) {
 fn paint_top(pen: Pen, floe: Floe, soundness: Soundness) {
   trace_outline(pen, floe.shape)
   if soundness == :thin {
-    fill(pen, "rgb(160 205 230 / 0.3)")
+    fill(pen, "rgb(150 198 226 / 0.42)")
     stroke(pen, "rgb(200 232 250 / 0.45)", 1.0)
     return
   }

@@ -14,7 +14,6 @@ import ../plane { Vec, angle_of, direction, vec }
 const fox_scale = 1.25
 const shadow = "rgb(15 30 65 / 0.22)"
 
-// `facing` trails a little behind the game's, so that she never spins round in one frame.
 pub fn paint_fox(pen: Pen, camera: Camera, game: Game, facing: F64) {
   height = if game.fox is :leaping(leap) { (leap.progress() * pi).sin() } else { 0.0 }
   pose = pose_of(game, height)

@@ -1,6 +1,6 @@
 // The numbers and names on the river. They're drawn in pixels, so they stay upright and legible.
 import browser
-import ./camera { Camera }
+import ./camera { Camera, top_inset }
 import ./foxes { waiting_place }
 import ./pen { Pen, fill }
 import ../family { fox_kilos }
@@ -10,15 +10,14 @@ import ../plane { Vec, vec }
 
 const typeface = "ui-rounded, system-ui, sans-serif"
 
-// Each floe that could bear her alone says how many kilograms it bears, unless she's standing
-// there.
-pub fn paint_capacities(pen: Pen, camera: Camera, game: Game) {
+// Each floe that could bear her alone says how many kilograms it bears. The floes that she's on and
+// aiming at don't, since the number would be covered up.
+pub fn paint_capacities(pen: Pen, camera: Camera, game: Game, outlook: Forecast?) {
+  ridden = if game.fox is :riding(perch) { perch.footing.floe } else { none }
+  target = if outlook?.landing is some(:ice(split)) { split.footing.floe } else { none }
   pen.font = "700 {max(15.0 * camera.scale, 11.0).to_fixed(0)}px {typeface}"
   for i, floe in game.ice.floes {
-    if not floe.bears(fox_kilos) or (game.fox is :riding(perch) and perch.footing.floe == i) {
-      continue
-    }
-
+    if i == ridden or i == target or not floe.bears(fox_kilos) { continue }
     color = if floe.bears(game.family.load()) {
       "rgb(38 92 135 / 0.75)"
     } else {
@@ -40,7 +39,7 @@ pub fn paint_cub_names(pen: Pen, camera: Camera, game: Game) {
   }
 }
 
-// A tag above the mark, with what her piece would bear.
+// A tag by the mark, with what her piece would bear.
 pub fn paint_verdict(pen: Pen, camera: Camera, forecast: Forecast) {
   :ice(split) = forecast.landing else return
   words = if forecast.is_safe {
@@ -49,7 +48,13 @@ pub fn paint_verdict(pen: Pen, camera: Camera, forecast: Forecast) {
     "only {split.capacity()} kg"
   }
 
-  place = camera.to_screen(forecast.mark) - vec(0, 18.0 + 14.0 * camera.scale)
+  mark = camera.to_screen(forecast.mark)
+  lift = 18.0 + 14.0 * camera.scale
+  is_near_top = mark.y - lift < top_inset + 11.0
+  place = vec(
+    min(max(mark.x, 55.0), camera.size.x - 55.0),
+    mark.y + if is_near_top { lift } else { -lift },
+  )
   pen.font = "700 13px {typeface}"
   width = pen.measure_text(words).width + 18.0
   pen.begin_path()

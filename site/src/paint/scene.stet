@@ -1,20 +1,22 @@
 // Paints a whole frame, from the water up.
 import browser
 import ./aim
+import ./flourishes { Flourish, paint_flourish }
+import ./sky
 import ./foxes
 import ./labels
-import ../forecast { forecast }
+import ../forecast { Forecast, forecast }
 import ./camera { Camera }
 import ./floes { paint_floes }
 import ./land { paint_land }
 import ./light { Light }
 import ./pen { Pen, look_through, use_pixels }
-import ./water { paint_water }
+import ./water { paint_current, paint_water }
 import ../game { Game }
 import ../plane { vec }
 import ../river { River }
 
-// All that the land's picture depends on. `density` is the canvas's dots to a pixel.
+// All that the backdrop depends on. `density` is the canvas's dots to a pixel.
 pub data Setting { camera: Camera, density: F64, river: River, light: Light }
 
 pub fn Setting.new(river: River, light: Light) -> Setting {
@@ -23,61 +25,66 @@ pub fn Setting.new(river: River, light: Light) -> Setting {
   Setting { camera, density: window.device_pixel_ratio.clamp(1.0, 2.0), river, light }
 }
 
-pub type Painter { pen: Pen, land: Pen, setting: Setting? = none }
+// The backdrop is a second canvas, off the screen, with all that doesn't move.
+pub type Painter { pen: Pen, backdrop: Pen, setting: Setting? = none }
 
 pub fn Painter.new(canvas: HTMLCanvasElement) -> Painter? {
   Painter {
     pen: try canvas.get_context("2d"),
-    land: try document.create_element("canvas").get_context("2d"),
+    backdrop: try document.create_element("canvas").get_context("2d"),
   }
 }
 
-// Sizes the canvas and paints the land afresh, if the setting has changed.
+// Sizes the canvas and paints the backdrop afresh, if the setting has changed.
 pub fn Painter.prepare(edit self, setting: Setting) {
   if @setting == setting { return }
   @setting = setting
   dots = setting.camera.size * setting.density
-  for pen in [@pen, @land] {
+  for pen in [@pen, @backdrop] {
     pen.canvas.width = dots.x.to_int_clamped(1, 8192)
     pen.canvas.height = dots.y.to_int_clamped(1, 8192)
   }
 
-  look_through(@land, setting.camera, setting.density)
-  paint_land(@land, setting.camera, setting.river, setting.light)
+  look_through(@backdrop, setting.camera, setting.density)
+  paint_water(@backdrop, setting.camera, setting.river, setting.light)
+  paint_land(@backdrop, setting.camera, setting.river, setting.light)
 }
 
-pub fn Painter.paint(self, game: Game) {
+pub fn Painter.paint(self, game: Game, fox_facing: F64, flourishes: [Flourish]) {
   setting = @setting else return
-  (pen, camera, light) = (@pen, setting.camera, setting.light)
+  (pen, camera) = (@pen, setting.camera)
   outlook = forecast(game)
+  pen.reset_transform()
+  pen.draw_image(@backdrop.canvas, 0, 0)
 
   look_through(pen, camera, setting.density)
-  paint_water(pen, camera, game.river, light, game.time)
-  if game.fox is :swimming(_) { foxes.paint_swimmer(pen, game) }
-  paint_floes(pen, camera, game.ice.floes, game.family.load())
-  @lay_land()
-  if outlook is some(it) and it.landing is :ice(split) {
-    aim.paint_split(pen, game, split, it.is_safe)
-  }
+  paint_river(pen, setting, game, outlook)
 
   use_pixels(pen, setting.density)
-  labels.paint_capacities(pen, camera, game)
+  labels.paint_capacities(pen, camera, game, outlook)
   labels.paint_cub_names(pen, camera, game)
 
   look_through(pen, camera, setting.density)
+  for flourish in flourishes { paint_flourish(pen, camera, flourish) }
   foxes.paint_cubs(pen, camera, game)
   if game.can_leap() { aim.paint_sightline(pen, game) }
-  if game.fox is not :swimming(_) { foxes.paint_fox(pen, camera, game, game.facing()) }
-  if outlook is some(it) {
-    aim.paint_mark(pen, game, it)
-    use_pixels(pen, setting.density)
-    labels.paint_verdict(pen, camera, it)
+  if game.fox is not :swimming(_) { foxes.paint_fox(pen, camera, game, fox_facing) }
+  if outlook is some(it) { aim.paint_mark(pen, game, it) }
+
+  use_pixels(pen, setting.density)
+  if outlook is some(it) { labels.paint_verdict(pen, camera, it) }
+  if not Window.matches_media("(prefers-reduced-motion: reduce)") {
+    sky.paint_snowfall(pen, camera, game.time)
   }
 }
 
-fn Painter.lay_land(self) {
-  @pen.save()
-  @pen.reset_transform()
-  @pen.draw_image(@land.canvas, 0, 0)
-  @pen.restore()
+// The water, and what floats or swims in it.
+fn paint_river(pen: Pen, setting: Setting, game: Game, outlook: Forecast?) {
+  if setting.light == :night { sky.paint_aurora(pen, game.river, game.time) }
+  paint_current(pen, setting.camera, game.river, game.time)
+  if game.fox is :swimming(_) { foxes.paint_swimmer(pen, game) }
+  paint_floes(pen, setting.camera, game.ice.floes, game.family.load())
+  if outlook is some(it) and it.landing is :ice(split) {
+    aim.paint_split(pen, game, split, it.is_safe)
+  }
 }
