@@ -1,7 +1,8 @@
-import test_tabs { BrowserTab, TestColor, css }
+import test_tabs { BrowserTab, TestColor, css, wait }
 import ./forecast { forecast }
+import ./game { Game }
 import ./plane { vec }
-import ./twin { Twin, color_at, pass, play_until, press, release, river }
+import ./twin { Twin, color_at, pass, pass_until, play_until, press, release, river }
 
 with test_tabs
 
@@ -28,14 +29,18 @@ test "holding Space shows the piece that she'd keep, and letting go puts her on 
   expect is_white(color_at(twin, twin.game.ice.floes[0].motion.position + vec(0, 30)))
 }
 
+fn stars(tab: BrowserTab, river_number: Int) -> Text {
+  tab.name_of(css("#river-{river_number} .stars"))
+}
+
 // The load, the leaps, the warmth and then each cub.
 fn figures(tab: BrowserTab) -> List<Text> {
   tab.texts(css("#load, #leaps")) + [tab.name_of(css("#warmth"))] + tab.texts(css(".cubs li"))
 }
 
-test "the scoreboard follows a cub all the way home" {
-  set_time_limit(120s)
-  var twin = Twin()
+test "a cub is followed all the way home, and the stars are kept" {
+  set_time_limit(180s)
+  var twin = Twin(width: 480, height: 400)
   expect figures(twin.tab) == ["6 kg", "0 / 8", "3 of 3", "Pip is waiting"]
 
   play_until(edit twin, game => game.family.carried() is not none)
@@ -43,5 +48,116 @@ test "the scoreboard follows a cub all the way home" {
   expect twin.tab.is_visible("Carry Pip home. The ice now has to bear 7 kg.")
 
   play_until(edit twin, game => game.ending() is not none)
-  expect figures(twin.tab) == ["6 kg", "8 / 8", "3 of 3", "Pip is home"]
+  tab = twin.tab
+  expect figures(tab) == ["6 kg", "8 / 8", "3 of 3", "Pip is home"]
+
+  wait(1.3s)
+  expect tab.texts(css("#summary")) == ["8 leaps, 0 swims, and 1 of 1 cub home."]
+  expect tab.texts(css(".feats .earned")).size == 3
+  tab.click("On to Alder Bend")
+  expect figures(tab) == ["6 kg", "0 / 17", "3 of 3", "Sorrel is waiting", "Rowan is waiting"]
+
+  tab.reload()
+  expect (stars(tab, 1), stars(tab, 2)) == ("3 of 3 stars", "0 of 3 stars")
+  expect tab.is_focused("Play Alder Bend")
+}
+
+fn is_aimed_at_water(game: Game) -> Bool {
+  forecast(game) is some(it)
+    and it.landing is :water
+    and game.ice.floes.all(floe => (it.mark - floe.motion.position).length() > floe.radius + 10.0)
+}
+
+test "three swims end the game with no stars, and it can be tried again" {
+  set_time_limit(180s)
+  var twin = Twin(width: 480, height: 400)
+  tab = twin.tab
+  for warmth in [2, 1, 0] {
+    press(edit twin)
+    pass_until(edit twin, is_aimed_at_water)
+    release(edit twin)
+    pass_until(edit twin, game => game.fox is :swimming(_))
+    expect tab.is_visible("Open water! She swims back.")
+    expect figures(tab)[2] == "{warmth} of 3"
+    pass_until(edit twin, game => game.fox is :watching(_))
+  }
+
+  wait(1.3s)
+  expect tab.is_visible("Too cold to go on") and tab.stored(:local, "records") is none
+  tab.click("Try again")
+  expect figures(tab) == ["6 kg", "0 / 8", "3 of 3", "Pip is waiting"]
+}
+
+test "a jump that's interrupted never happens, and the next one works" {
+  tab = Twin(width: 480, height: 400).tab
+  tab.key_down("space")
+  wait(600ms)
+  if each(true, false) {
+    tab.click("Pause")
+  } else {
+    tab.hide()
+    tab.show()
+  }
+
+  tab.key_repeat("space")
+  tab.key_up("space")
+  tab.click("Carry on")
+  wait(200ms)
+  expect figures(tab)[1] == "0 / 8"
+
+  tab.key_down("space")
+  wait(600ms)
+  tab.key_up("space")
+  expect figures(tab)[1] == "1 / 8" and not tab.is_visible("Paused")
+}
+
+test "nothing moves while the game is paused" {
+  var twin = Twin()
+  press(edit twin)
+  pass(edit twin, 12)
+  release(edit twin)
+  pass(edit twin, 4)
+  twin.tab.click("Pause")
+  wait(1s)
+  twin.tab.click("Carry on")
+  pass(edit twin, 24)
+  expect is_fur(color_at(twin, twin.game.place()))
+}
+
+test "only the finger that began a jump ends it, and a canceled touch doesn't" {
+  tab = Twin(width: 390, height: 600, has_touch: true).tab
+  tab.finger_down(river(), 100, 300)
+  wait(600ms)
+  tab.cancel_touch()
+  wait(100ms)
+  expect figures(tab)[1] == "0 / 8"
+
+  tab.finger_down(river(), 100, 300)
+  wait(600ms)
+  tab.finger_down(river(), 200, 300, finger: 2)
+  tab.finger_up(finger: 2)
+  expect figures(tab)[1] == "0 / 8"
+  tab.finger_up()
+  expect figures(tab)[1] == "1 / 8"
+}
+
+test "a mouse that's let go over the scoreboard still leaps" {
+  tab = Twin(width: 480, height: 400).tab
+  tab.point_at(river(), 200, 200)
+  tab.pointer_down()
+  wait(600ms)
+  tab.point_at(river(), 200, 10)
+  tab.pointer_up()
+  expect figures(tab)[1] == "1 / 8"
+}
+
+test "Space that's pressed in mid air starts the next jump once she has landed" {
+  tab = Twin(width: 480, height: 400).tab
+  tab.key_down("space")
+  wait(600ms)
+  tab.key_up("space")
+  tab.key_down("space")
+  wait(1s)
+  tab.key_up("space")
+  expect figures(tab)[1] == "2 / 8"
 }

@@ -49,6 +49,8 @@ dd small { color: var(--mist); font-weight: 400 }
 #warmth .spent { color: #5b7590 }
 #warmth .spent :global(svg) { fill: none }
 
+.tools { display: flex }
+
 .advice {
   position: absolute;
   inset: auto 10px 8px;

@@ -32,6 +32,9 @@ pub view Scoreboard() {
         </dd>
       </div>
     </dl>
+    <div class="tools">
+      <button class="ghost icon" aria-label="Pause" on.click={session.pause()}><Icon name={icons.pause}/></button>
+    </div>
   </header>
   <p class="advice" role="status">{session.advice}</p>
 }

@@ -1,20 +1,80 @@
-// The page's state: which river is being played, the game on it, and the one button.
+// The page's state: which screen is showing, the game on the river, and the one button.
+import ./autopilot { Autopilot }
 import ./coach { Coach }
 import ./drift { longest_step }
 import ./level { Level }
 import ./paint/flourishes { Flourish, grow_older }
 import ./plane { turn_between }
+import ./records { Records, stars_for }
+import storage
 
+pub type Phase = title | playing | paused | finished
+
+pub var phase = Phase.title
 pub var level = Level.first_thaw
 pub var game = Level.first_thaw.start()
-
-var coach = Coach()
 pub var flourishes = List<Flourish>()
 
 // This trails a little behind the way that she faces, so that she never spins round in one frame.
 pub var drawn_facing = 0.0
 
+var coach = Coach()
+var demo_pilot = Autopilot()
+
+live saved = storage.slot("records", Records {})
+pub live progress = @saved.value
 pub live advice = @coach.advice(@game)
+pub live ending = @game.ending()
+
+fn open(next_phase: Phase, next_level: Level) {
+  @phase = next_phase
+  @level = next_level
+  @game = next_level.start()
+  @flourishes = []
+  @drawn_facing = 0.0
+  @coach = Coach()
+  @held_button = none
+}
+
+pub fn play(chosen: Level) { open(:playing, chosen) }
+
+// The autopilot plays the first river behind the title.
+pub fn show_title() { open(:title, :first_thaw) }
+
+pub fn pause() {
+  if @phase != :playing { return }
+  call_off()
+  @phase = :paused
+}
+
+pub fn resume() {
+  if @phase == :paused { @phase = :playing }
+}
+
+// A key that's let go in another window is never reported, so looking away pauses the game.
+task pause_when_away {
+  loop {
+    await Window.wait_for(["blur"])
+    pause()
+  }
+}
+
+// The stars are saved at once, but the result waits a moment, so that it doesn't hide the reunion.
+task finish {
+  run while @phase == :playing and @ending is not none
+
+  (played, stars) = (@level, stars_for(@game, @level))
+  if stars > @progress.best(played) { @saved.change(it => it.add(played, stars)) }
+  await sleep(1.2s)
+  @phase = :finished
+}
+
+task repeat_demo {
+  run while @phase == :title and (@ending is not none or @game.time > 90.0)
+
+  await sleep(3s)
+  show_title()
+}
 
 pub type Button = space | pointer(id: Int)
 
@@ -22,7 +82,8 @@ pub type Button = space | pointer(id: Int)
 var held_button: Button? = none
 
 pub fn press(button: Button) {
-  if @held_button is none { @held_button = button }
+  if @phase != :playing or @held_button is not none { return }
+  @held_button = button
   @game.gather()
 }
 
@@ -39,8 +100,11 @@ pub fn call_off() {
 }
 
 pub fn tick(elapsed: F64) {
+  if @phase == :paused { return }
+
   // A hidden tab gets no frames, so a long gap counts as a short one.
   seconds = elapsed.clamp(0.0, longest_step)
+  if @phase == :title { @demo_pilot.play(edit @game, seconds) }
   @game.advance(seconds)
 
   // A button that went down while she was busy takes effect as soon as she's ready.

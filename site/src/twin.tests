@@ -11,12 +11,14 @@ pub data Twin { tab: BrowserTab, game: Game, window: Vec }
 
 pub fn river() -> Text { role(:img, "The river") }
 
-pub fn Twin.new(width: Int = 820, height: Int = 772) -> Twin {
+pub fn Twin.new(width: Int = 820, height: Int = 772, has_touch: Bool = false) -> Twin {
   tab = open_blank_tab()
+  if has_touch { tab.add_touch_screen() }
   tab.resize(width, height)
   tab.set_frame_rate(20)
   tab.visit("/")
   wait(50ms)
+  tab.click("Play First Thaw")
   Twin { tab, game: Level.first_thaw.start(), window: vec(F64(width), F64(height)) }
 }
 
@@ -54,4 +56,15 @@ pub fn play_until(edit twin: Twin, is_done: fn(Game) -> Bool) {
   }
 
   wait(50ms * frames_owed)
+}
+
+pub fn pass_until(edit twin: Twin, is_done: fn(Game) -> Bool) {
+  var frames = 0
+  while not is_done(twin.game) {
+    expect frames < 1000
+    twin.game.advance(0.05)
+    frames += 1
+  }
+
+  wait(50ms * frames)
 }

@@ -1,0 +1,49 @@
+.panel {
+  width: min(460px, calc(100vw - 24px));
+  padding: 26px;
+  border: 1px solid rgb(255 255 255 / 0.14);
+  border-radius: 20px;
+  color: var(--frost);
+  background: var(--night);
+  text-align: center;
+}
+
+.panel::backdrop { background: rgb(8 18 34 / 0.35); backdrop-filter: none }
+
+h2 { font-family: var(--font-heading); font-size: 2rem; line-height: 1.1 }
+p { color: #cfdfec; line-height: 1.5 }
+ul { padding: 0; list-style: none }
+li { margin: 0 }
+
+.legend { display: grid; gap: 8px; width: fit-content; margin-inline: auto; text-align: left }
+.legend li { display: flex; align-items: center; gap: 10px }
+
+.swatch {
+  flex: none;
+  width: 28px;
+  height: 22px;
+  clip-path: polygon(20% 0, 80% 8%, 100% 55%, 70% 100%, 10% 88%, 0 35%);
+}
+
+.sound { background: #f3f9fd }
+.fragile { background: #a9d6ec }
+.thin { background: #4d7396 }
+
+.feats { display: grid; grid-template-columns: repeat(3, 1fr); gap: 8px; font-size: 0.85rem }
+.feats li { display: grid; place-items: start center; align-content: start; gap: 6px; color: #8ba3ba }
+.feats :global(svg) { width: 46px; height: 46px; stroke-width: 1.2 }
+.feats .earned { color: var(--ember) }
+.earned :global(svg) { fill: currentColor }
+
+@media (prefers-reduced-motion: no-preference) {
+  .earned :global(svg) { animation: pop 0.45s backwards cubic-bezier(0.3, 1.8, 0.5, 1) }
+  .earned:nth-child(2) :global(svg) { animation-delay: 0.2s }
+  .earned:nth-child(3) :global(svg) { animation-delay: 0.4s }
+}
+
+@keyframes pop { from { scale: 0; rotate: -70deg } }
+
+.choices { display: grid; grid-template-columns: 1fr 1fr; gap: 8px; margin-top: 22px }
+.choices button { height: 44px }
+.choices button:first-child:nth-last-child(3) { grid-column: 1 / -1 }
+.choices .primary { font-weight: 700 }

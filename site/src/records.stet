@@ -1,0 +1,55 @@
+// The stars that a game earns, and the best that have been earned on each river.
+import json { Json }
+import ./game { Game }
+import ./level { Level }
+
+pub type Stars = Int where 0 <= it <= 3
+
+pub type Feat = all_home | dry | within_par
+
+// Nothing counts unless every cub is home.
+pub fn has_achieved(game: Game, level: Level, feat: Feat) -> Bool {
+  game.ending() == :all_home and match feat {
+    :all_home => true
+    :dry => game.swims == 0
+    :within_par => game.leaps <= level.par
+  }
+}
+
+pub fn stars_for(game: Game, level: Level) -> Stars {
+  Feat.all.count(feat => has_achieved(game, level, feat))
+}
+
+// The keys are the levels' names.
+pub data Records { stars: Map<Text, Stars> = Map() }
+pub Records is Json
+
+pub fn Records.best(self, level: Level) -> Stars { @stars.get(level.name) else 0 }
+
+pub fn Records.add(edit self, level: Level, stars: Stars) {
+  claim @best(level) == max(stars, old @best(level))
+  claim every other: Level { other == level or @best(other) == old @best(other) }
+
+  if stars > @best(level) { @stars[level.name] = stars }
+}
+
+// The first river that hasn't been won, or else the first that has a star left to earn.
+pub fn Records.suggested_level(self) -> Level {
+  Level.all.first_where(level => @best(level) == 0)
+    else Level.all.first_where(level => @best(level) < 3)
+    else :first_thaw
+}
+
+test "the suggestion moves on as rivers are won, and a worse game takes no star away" {
+  var records = Records {}
+  expect records.suggested_level() == :first_thaw
+  records.add(:first_thaw, 3)
+  records.add(:first_thaw, 1)
+  expect records.best(:first_thaw) == 3 and records.suggested_level() == :alder_bend
+
+  for level in Level.all {
+    records.add(level, if level == :otter_race { 2 } else { 3 })
+  }
+
+  expect records.suggested_level() == :otter_race
+}
