@@ -1,6 +1,7 @@
 // Every Landing Cracks It: a fox fetches her cubs across a river as the ice breaks up.
 import browser
 import ./dialogs { EndDialog, PauseDialog }
+import ./keys
 import ./paint/light { light_of }
 import ./paint/scene { Painter, Setting }
 import ./scoreboard { Scoreboard }
@@ -19,19 +20,8 @@ fn animate(canvas: HTMLCanvasElement) {
   }
 }
 
-// During play, Space is always the jump, even if one of the scoreboard's buttons has the focus.
-fn claims_space(event: KeyEvent) -> Bool {
-  is_jump = session.phase == :playing and event.code == "Space"
-  if is_jump { event.prevent_default() }
-  is_jump
-}
-
 view Page() {
-  <main
-    class="dark"
-    on.keydown={if claims_space(event) and not event.repeat { session.press(:space) }}
-    on.keyup={if claims_space(event) { session.release(:space) }}
-  >
+  <main class="dark" on.keydown={keys.key_down(event)} on.keyup={keys.key_up(event)}>
     <River/>
     if session.phase == :title { <Title/> } else { <Scoreboard/> }
     if session.phase == :paused { <PauseDialog/> }

@@ -161,3 +161,33 @@ test "Space that's pressed in mid air starts the next jump once she has landed" 
   tab.key_up("space")
   expect figures(tab)[1] == "2 / 8"
 }
+
+test "Escape pauses and carries on, and R starts over even from the dialog" {
+  tab = Twin(width: 480, height: 400).tab
+  tab.key_down("space")
+  wait(600ms)
+  tab.key_up("space")
+  tab.press("escape")
+  expect tab.is_visible("Paused")
+  tab.press("escape")
+  expect not tab.is_visible("Paused") and figures(tab)[1] == "1 / 8"
+
+  tab.press("escape")
+  tab.press("r")
+  expect not tab.is_visible("Paused") and figures(tab)[1] == "0 / 8"
+}
+
+test "muting is remembered, and Space jumps without pressing the focused button" {
+  tab = Twin(width: 480, height: 400).tab
+  tab.click("Mute")
+  tab.key_down("space")
+  wait(600ms)
+  tab.key_up("space")
+  expect figures(tab)[1] == "1 / 8" and tab.is_visible("Unmute")
+
+  tab.reload()
+  tab.press("space")
+  expect tab.is_visible("Unmute")
+  tab.press("m")
+  expect tab.is_visible("Mute")
+}

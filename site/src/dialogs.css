@@ -29,6 +29,10 @@ li { margin: 0 }
 .fragile { background: #a9d6ec }
 .thin { background: #4d7396 }
 
+.keys { margin-top: 18px; color: var(--mist); font-size: 0.85rem; text-align: left }
+
+@media (hover: none) and (pointer: coarse), (height < 560px) { .keys { display: none } }
+
 .feats { display: grid; grid-template-columns: repeat(3, 1fr); gap: 8px; font-size: 0.85rem }
 .feats li { display: grid; place-items: start center; align-content: start; gap: 6px; color: #8ba3ba }
 .feats :global(svg) { width: 46px; height: 46px; stroke-width: 1.2 }

@@ -1,17 +1,14 @@
 // What covers the river when the game is paused, and when it's over.
 import ./game { Ending, Game }
+import ./keys
 import ./records { Feat, has_achieved }
 import ./session
 import icons { Icon }
 import widgets/dialog
-
-// Space may still be held from a jump as a dialog opens, and that mustn't press its first button.
-fn ignore_repeats(event: KeyEvent) {
-  if event.repeat and event.code == "Space" { event.prevent_default() }
-}
+import widgets/shortcuts
 
 pub view PauseDialog() {
-  <dialog.Dialog class="panel" aria-label="Paused" on.close={session.resume()} on.keydown={ignore_repeats(event)}>
+  <dialog.Dialog class="panel" aria-label="Paused" on.close={session.resume()} on.keydown={keys.key_down(event)}>
     <h2>"Paused"</h2>
     <p>"A floe’s number is the kilograms that it bears. After the crack, her piece has to bear her and any cub."</p>
     <ul class="legend">
@@ -19,6 +16,7 @@ pub view PauseDialog() {
       <li><span class="swatch fragile"></span>"Blue ice holds only if she clips its edge."</li>
       <li><span class="swatch thin"></span>"Dark ice won’t hold."</li>
     </ul>
+    <shortcuts.Sheet class="keys" commands={keys.commands}/>
     <div class="choices">
       <button class="primary" autofocus on.click={session.resume()}>"Carry on"</button>
       <button on.click={session.play(session.level)}>"Start over"</button>
@@ -30,7 +28,7 @@ pub view PauseDialog() {
 pub view EndDialog(ending: Ending) {
   live next = if ending == :all_home { session.level.next() } else { none }
 
-  <dialog.AlertDialog class="panel" aria-label="Result" on.close={session.show_title()} on.keydown={ignore_repeats(event)}>
+  <dialog.AlertDialog class="panel" aria-label="Result" on.close={session.show_title()} on.keydown={keys.key_down(event)}>
     <h2>{headline(ending)}</h2>
     <p id="summary">{summary(ending, session.game)}</p>
     if ending == :all_home {

@@ -1,4 +1,5 @@
 // The figures along the top of the screen, and the advice at its foot.
+import ./sound
 import icons { Icon }
 import ./family { Member, Whereabouts }
 import ./game { max_swims }
@@ -33,6 +34,9 @@ pub view Scoreboard() {
       </div>
     </dl>
     <div class="tools">
+      <button class="ghost icon" aria-label={if sound.is_muted { "Unmute" } else { "Mute" }} on.click={sound.toggle_mute()}>
+        <Icon name={if sound.is_muted { icons.volume_x } else { icons.volume_2 }}/>
+      </button>
       <button class="ghost icon" aria-label="Pause" on.click={session.pause()}><Icon name={icons.pause}/></button>
     </div>
   </header>

@@ -6,6 +6,7 @@ import ./level { Level }
 import ./paint/flourishes { Flourish, grow_older }
 import ./plane { turn_between }
 import ./records { Records, stars_for }
+import ./sound
 import storage
 
 pub type Phase = title | playing | paused | finished
@@ -36,7 +37,10 @@ fn open(next_phase: Phase, next_level: Level) {
   @held_button = none
 }
 
-pub fn play(chosen: Level) { open(:playing, chosen) }
+pub fn play(chosen: Level) {
+  sound.wake()
+  open(:playing, chosen)
+}
 
 // The autopilot plays the first river behind the title.
 pub fn show_title() { open(:title, :first_thaw) }
@@ -114,6 +118,7 @@ pub fn tick(elapsed: F64) {
   grow_older(edit @flourishes, seconds)
   for event in @game.take_events() {
     @coach.notice(event, @game.time)
+    if @phase == :playing { sound.play(event) }
     @flourishes.push(Flourish { event, place: @game.place() })
   }
 }

@@ -1,0 +1,45 @@
+// The keyboard: Space to jump, and a few shortcuts.
+import ./session
+import ./sound
+import widgets/shortcuts { Command }
+
+pub type Shortcut = pause | start_over | mute
+
+pub const commands: List<Command<Shortcut>> = [
+  Command { id: Shortcut.pause, label: "Pause", keys: "escape" },
+  Command { id: Shortcut.start_over, label: "Start over", keys: "r" },
+  Command { id: Shortcut.mute, label: "Sound on or off", keys: "m" },
+]
+
+var listener = shortcuts.Listener()
+
+// A keydown never leaves a dialog, so the dialogs call this too.
+pub fn key_down(event: KeyEvent) {
+  if event.code == "Space" {
+    // Space may still be held from a jump as a dialog opens, and that mustn't press a button.
+    if event.repeat or session.phase == :playing { event.prevent_default() }
+    if not event.repeat { session.press(:space) }
+  } else if not event.repeat and @listener.press(event, available()) is some(shortcut) {
+    match shortcut {
+      :pause => session.pause()
+      :start_over => session.play(session.level)
+      :mute => sound.toggle_mute()
+    }
+  }
+}
+
+// During play, Space is always the jump, even if one of the scoreboard's buttons has the focus.
+pub fn key_up(event: KeyEvent) {
+  if event.code != "Space" or session.phase != :playing { return }
+  event.prevent_default()
+  session.release(:space)
+}
+
+// While a dialog is open, Escape is left for closing it.
+fn available() -> List<Command<Shortcut>> {
+  commands.filter(command => match command.id {
+    :pause => session.phase == :playing
+    :start_over => session.phase != :title
+    :mute => true
+  })
+}
