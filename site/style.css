@@ -17,6 +17,8 @@
 main {
   position: fixed;
   inset: 0;
+  display: flex;
+  flex-direction: row-reverse;
   overflow: hidden;
   color: var(--frost);
   background: var(--night);
@@ -26,11 +28,19 @@ main {
 }
 
 canvas {
-  position: absolute;
-  inset: 0;
-  width: 100%;
+  /* The canvas takes whatever room the title leaves, however many dots it has. */
+  flex: 1 1 0;
+  min-width: 0;
+  min-height: 0;
   height: 100%;
-  max-width: none;
+  contain: size;
   touch-action: none;
-  cursor: pointer;
 }
+
+@media (orientation: portrait) {
+  main { flex-direction: column }
+  canvas { width: 100% }
+}
+
+button.primary { color: #35180a; background: var(--ember); font-weight: 700 }
+button.primary:hover { background: #ffc584 }

@@ -15,7 +15,8 @@ fn animate(canvas: HTMLCanvasElement) {
     now = await Window.next_frame()
     session.tick((now - last_frame) / 1000.0)
     last_frame = now
-    painter.prepare(Setting(session.game.river, light_of(session.level)))
+    has_scoreboard = session.phase != :title
+    painter.prepare(Setting(canvas, session.game.river, light_of(session.level), has_scoreboard))
     painter.paint(session.game, session.drawn_facing, session.flourishes)
   }
 }

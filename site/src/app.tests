@@ -52,7 +52,7 @@ test "a cub is followed all the way home, and the stars are kept" {
   expect figures(tab) == ["6 kg", "8 / 8", "3 of 3", "Pip is home"]
 
   wait(1.3s)
-  expect tab.texts(css("#summary")) == ["8 leaps, 0 swims, and 1 of 1 cub home."]
+  expect tab.texts(css("#summary")) == ["It took 8 leaps and 0 swims."]
   expect tab.texts(css(".feats .earned")).size == 3
   tab.click("On to Alder Bend")
   expect figures(tab) == ["6 kg", "0 / 17", "3 of 3", "Sorrel is waiting", "Rowan is waiting"]
@@ -141,12 +141,12 @@ test "only the finger that began a jump ends it, and a canceled touch doesn't" {
   expect figures(tab)[1] == "1 / 8"
 }
 
-test "a mouse that's let go over the scoreboard still leaps" {
+test "a mouse that's let go over the Pause button still leaps" {
   tab = Twin(width: 480, height: 400).tab
   tab.point_at(river(), 200, 200)
   tab.pointer_down()
   wait(600ms)
-  tab.point_at(river(), 200, 10)
+  tab.point_at("Pause", 10, 10)
   tab.pointer_up()
   expect figures(tab)[1] == "1 / 8"
 }

@@ -25,7 +25,7 @@ pub fn Coach.advice(self, game: Game) -> Text {
   }
 
   if game.leaps == 0 {
-    return "Hold Space, or hold the river, to gather a jump. Let go on green."
+    return "Hold Space, or press and hold anywhere, to gather a jump. Let go on green."
   }
 
   if game.time - @last_leap_time > patience {

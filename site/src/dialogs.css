@@ -8,7 +8,7 @@
   text-align: center;
 }
 
-.panel::backdrop { background: rgb(8 18 34 / 0.35); backdrop-filter: none }
+.panel::backdrop { background: rgb(8 18 34 / 0.22); backdrop-filter: none }
 
 h2 { font-family: var(--font-heading); font-size: 2rem; line-height: 1.1 }
 p { color: #cfdfec; line-height: 1.5 }
@@ -50,4 +50,5 @@ li { margin: 0 }
 .choices { display: grid; grid-template-columns: 1fr 1fr; gap: 8px; margin-top: 22px }
 .choices button { height: 44px }
 .choices button:first-child:nth-last-child(3) { grid-column: 1 / -1 }
-.choices .primary { font-weight: 700 }
+.choices button:not(.primary) { border-color: rgb(255 255 255 / 0.14); background: rgb(255 255 255 / 0.07) }
+.choices button:not(.primary):hover { background: rgb(255 255 255 / 0.14) }

@@ -1,20 +1,27 @@
 // What covers the river when the game is paused, and when it's over.
+import icons { Icon }
+import widgets/dialog
+import widgets/shortcuts
 import ./game { Ending, Game }
 import ./keys
 import ./records { Feat, has_achieved }
 import ./session
-import icons { Icon }
-import widgets/dialog
-import widgets/shortcuts
 
 pub view PauseDialog() {
-  <dialog.Dialog class="panel" aria-label="Paused" on.close={session.resume()} on.keydown={keys.key_down(event)}>
+  <dialog.Dialog
+    class="panel"
+    aria-label="Paused"
+    on.close={session.resume()}
+    on.keydown={keys.key_down(event)}
+  >
     <h2>"Paused"</h2>
-    <p>"A floe’s number is the kilograms that it bears. After the crack, her piece has to bear her and any cub."</p>
+    <p>
+      "A floe’s number is the kilograms that it bears. After the crack, her piece has to bear her and any cub."
+    </p>
     <ul class="legend">
       <li><span class="swatch sound"></span>"White ice bears twice her load."</li>
-      <li><span class="swatch fragile"></span>"Blue ice holds only if she clips its edge."</li>
-      <li><span class="swatch thin"></span>"Dark ice won’t hold."</li>
+      <li><span class="swatch fragile"></span>"Blue ice won’t hold if it’s halved."</li>
+      <li><span class="swatch thin"></span>"Dark ice won’t hold at all."</li>
     </ul>
     <shortcuts.Sheet class="keys" commands={keys.commands}/>
     <div class="choices">
@@ -28,7 +35,12 @@ pub view PauseDialog() {
 pub view EndDialog(ending: Ending) {
   live next = if ending == :all_home { session.level.next() } else { none }
 
-  <dialog.AlertDialog class="panel" aria-label="Result" on.close={session.show_title()} on.keydown={keys.key_down(event)}>
+  <dialog.AlertDialog
+    class="panel"
+    aria-label="Result"
+    on.close={session.show_title()}
+    on.keydown={keys.key_down(event)}
+  >
     <h2>{headline(ending)}</h2>
     <p id="summary">{summary(ending, session.game)}</p>
     if ending == :all_home {
@@ -38,9 +50,15 @@ pub view EndDialog(ending: Ending) {
     }
     <div class="choices">
       if @next is some(next) {
-        <button class="primary" autofocus on.click={session.play(next)}>"On to {next.title}"</button>
+        <button class="primary" autofocus on.click={session.play(next)}>
+          "On to {next.title}"
+        </button>
       }
-      <button class.primary={@next is none} autofocus={@next is none} on.click={session.play(session.level)}>
+      <button
+        class.primary={@next is none}
+        autofocus={@next is none}
+        on.click={session.play(session.level)}
+      >
         if ending == :all_home { "Play again" } else { "Try again" }
       </button>
       <button on.click={session.show_title()}>"All rivers"</button>
@@ -49,15 +67,15 @@ pub view EndDialog(ending: Ending) {
 }
 
 table headline(ending: Ending) -> Str {
-  :all_home => "Safe in the den"
-  :too_cold => "Too cold to go on"
+  :all_home       => "Safe in the den"
+  :too_cold       => "Too cold to go on"
   :too_little_ice => "The ice has run out"
 }
 
 fn summary(ending: Ending, game: Game) -> Text {
-  cubs = "{game.family.home_count()} of {game.family.members.size.with_noun("cub", "cubs")} home."
+  cubs = "Cubs home: {game.family.home_count()} of {game.family.members.size}."
   match ending {
-    :all_home => "{game.leaps} leaps, {game.swims.with_noun("swim", "swims")}, and {cubs}"
+    :all_home => "It took {game.leaps} leaps and {game.swims.with_noun("swim", "swims")}."
     :too_cold => "{cubs} After {game.swims} swims she has to curl up and dry off. Wait for green before you let go."
     :too_little_ice => "{cubs} No floe is left that bears {game.family.heaviest_load_to_come()} kg. Try fetching the heaviest cub first."
   }
@@ -68,7 +86,9 @@ view FeatRow(feat: Feat) {
 
   <li class.earned={@is_earned}>
     <Icon name={icons.star}/>
-    <span class="sr-only">if @is_earned { "Earned: " } else { "Missed: " }</span>
+    <span class="sr-only">
+      if @is_earned { "Earned: " } else { "Missed: " }
+    </span>
     match feat {
       :all_home => "Every cub home"
       :dry => "Dry paws"

@@ -7,7 +7,7 @@ pub table Cub | title: Str | kilos: Int {
   sorrel      | "Sorrel"   | 2
   bramble     | "Bramble"  | 3
   rowan       | "Rowan"    | 4
-  dumpling    | "Dumpling" | 6
+  dumpling    | "Dumpling" | 5
 }
 
 pub type Whereabouts = waiting | carried | home

@@ -1,7 +1,7 @@
 // The keyboard: Space to jump, and a few shortcuts.
+import widgets/shortcuts { Command }
 import ./session
 import ./sound
-import widgets/shortcuts { Command }
 
 pub type Shortcut = pause | start_over | mute
 

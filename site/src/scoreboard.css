@@ -8,6 +8,7 @@
   padding: 0 10px 0 18px;
   background: var(--glass);
   white-space: nowrap;
+  pointer-events: none;
 }
 
 h1 { margin: 0; font-size: 1.25rem }
@@ -49,7 +50,8 @@ dd small { color: var(--mist); font-weight: 400 }
 #warmth .spent { color: #5b7590 }
 #warmth .spent :global(svg) { fill: none }
 
-.tools { display: flex }
+.tools { display: flex; pointer-events: auto }
+.tools button { color: var(--frost) }
 
 .advice {
   position: absolute;

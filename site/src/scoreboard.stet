@@ -1,6 +1,6 @@
 // The figures along the top of the screen, and the advice at its foot.
-import ./sound
 import icons { Icon }
+import ./sound
 import ./family { Member, Whereabouts }
 import ./game { max_swims }
 import ./session
@@ -20,7 +20,8 @@ pub view Scoreboard() {
     <dl>
       <div><dt>"Load"</dt><dd id="load">"{@load} kg"</dd></div>
       <div>
-        <dt>"Leaps"</dt><dd id="leaps">"{@leaps}" <small>" / {session.level.par}"</small></dd>
+        <dt>"Leaps" <span class="wide-only">" / par"</span></dt>
+        <dd id="leaps">"{@leaps}" <small>" / {session.level.par}"</small></dd>
       </div>
       <div>
         <dt>"Warmth"</dt>
@@ -34,10 +35,16 @@ pub view Scoreboard() {
       </div>
     </dl>
     <div class="tools">
-      <button class="ghost icon" aria-label={if sound.is_muted { "Unmute" } else { "Mute" }} on.click={sound.toggle_mute()}>
+      <button
+        class="ghost icon"
+        aria-label={if sound.is_muted { "Unmute" } else { "Mute" }}
+        on.click={sound.toggle_mute()}
+      >
         <Icon name={if sound.is_muted { icons.volume_x } else { icons.volume_2 }}/>
       </button>
-      <button class="ghost icon" aria-label="Pause" on.click={session.pause()}><Icon name={icons.pause}/></button>
+      <button class="ghost icon" aria-label="Pause" on.click={session.pause()}>
+        <Icon name={icons.pause}/>
+      </button>
     </div>
   </header>
   <p class="advice" role="status">{session.advice}</p>

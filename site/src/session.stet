@@ -1,4 +1,5 @@
 // The page's state: which screen is showing, the game on the river, and the one button.
+import storage
 import ./autopilot { Autopilot }
 import ./coach { Coach }
 import ./drift { longest_step }
@@ -7,7 +8,6 @@ import ./paint/flourishes { Flourish, grow_older }
 import ./plane { turn_between }
 import ./records { Records, stars_for }
 import ./sound
-import storage
 
 pub type Phase = title | playing | paused | finished
 

@@ -1,8 +1,8 @@
 // The game's sounds, which are all made on the spot from tones and noise.
-import ./game { Event }
-import ./plane { scatter }
 import browser
 import storage
+import ./game { Event }
+import ./plane { scatter }
 
 live muting = storage.slot("is_muted", false)
 pub live is_muted = @muting.value
@@ -40,7 +40,9 @@ pub fn play(event: Event) {
       for delay in [0.0, 0.13] { out.tone(pitch, pitch * 1.5, 0.1, 0.1, delay: delay) }
     }
     :brought_home(_) => {
-      for i, pitch in [523.25, 659.25, 783.99, 1046.5] { out.tone(pitch, pitch, 0.7, 0.12, delay: F64(i) * 0.1) }
+      for i, pitch in [523.25, 659.25, 783.99, 1046.5] {
+        out.tone(pitch, pitch, 0.7, 0.12, delay: F64(i) * 0.1)
+      }
     }
   }
 }

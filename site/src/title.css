@@ -1,6 +1,4 @@
 .title {
-  position: absolute;
-  inset: 0 auto 0 0;
   display: flex;
   flex-direction: column;
   justify-content: safe center;
@@ -8,8 +6,6 @@
   width: min(390px, 50%);
   padding: 24px 30px;
   overflow-y: auto;
-  background: rgb(13 29 51 / 0.95);
-  box-shadow: 0 0 50px rgb(13 29 51 / 0.5);
 }
 
 .title > * { flex: none; margin: 0 }
@@ -19,9 +15,10 @@ h1 em { display: block; color: var(--ember) }
 
 p { color: #cfdfec; font-size: 1rem; line-height: 1.5 }
 .how { color: var(--mist); font-size: 0.85rem }
+.how span { display: block }
 .how b { color: var(--frost) }
 
-.primary { height: 50px; font-size: 1.1rem; font-weight: 700 }
+.primary { height: 50px; font-size: 1.1rem }
 
 ol { display: grid; grid-template-columns: 1fr 1fr; gap: 8px; padding: 0; list-style: none }
 li { margin: 0 }
@@ -49,7 +46,7 @@ li { margin: 0 }
 .earned :global(svg) { fill: currentColor }
 
 @media (orientation: portrait) {
-  .title { inset: auto 0 0; gap: 10px; width: auto; max-height: 72%; padding: 20px 18px; border-radius: 22px 22px 0 0 }
+  .title { gap: 10px; width: auto; max-height: 62%; padding: 16px 18px }
   ol { grid-template-columns: repeat(3, 1fr); gap: 6px }
   .river { padding: 8px; font-size: 0.8rem }
   .stars { font-size: 0.62rem }

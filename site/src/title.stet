@@ -1,8 +1,8 @@
 // The first screen: what the game is, and a river to choose.
+import icons { Icon }
 import ./level { Level, litter }
 import ./records { Stars }
 import ./session
-import icons { Icon }
 
 pub view Title() {
   live suggested = session.progress.suggested_level()
@@ -10,12 +10,15 @@ pub view Title() {
   <section class="title">
     <h1>"Every Landing " <em>"Cracks It"</em></h1>
     <p>
-      "The spring ice is breaking up, and her cubs are on the far bank. Each leap splits the floe that she lands on, so leave enough for the way home."
+      "The spring ice is breaking up, and a fox’s cubs are on the far bank. Each leap splits the floe that she lands on, so leave enough for the way home."
     </p>
     <button class="primary" autofocus on.click={session.play(@suggested)}>
       <Icon name={icons.play}/>"Play {@suggested.title}"
     </button>
-    <p class="how"><b>"Hold"</b> " Space or the river to gather a jump. " <b>"Let go"</b> " to leap."</p>
+    <p class="how">
+      <span><b>"Hold"</b> " Space, a click or a touch to gather a jump."</span>
+      <span><b>"Let go"</b> " to leap. " <b>"Tap"</b> " to turn the other way."</span>
+    </p>
     <ol aria-label="Rivers">
       for level in Level.all { <li><LevelButton level={level}/></li> }
     </ol>
@@ -32,6 +35,8 @@ view LevelButton(level: Level) {
 
 view StarRow(earned: Stars) {
   <span class="stars" role="img" aria-label="{earned} of 3 stars">
-    for star in 0..3 { <span class.earned={star < earned}><Icon name={icons.star}/></span> }
+    for star in 0..3 {
+      <span class.earned={star < earned}><Icon name={icons.star}/></span>
+    }
   </span>
 }

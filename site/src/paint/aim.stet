@@ -13,7 +13,7 @@ pub const unsafe_color = "#f2465a"
 
 // This goes under the fox: the piece that she'd keep, tinted to say whether it would bear her.
 pub fn paint_split(pen: Pen, game: Game, split: Split, is_safe: Bool) {
-  on_floe(pen, game.ice.floes[split.footing.floe], () => {
+  on_floe(pen, game.ice.floes[split.footing.floe], vec(0, 0), () => {
     trace_outline(pen, split.kept)
     color = if is_safe { safe_color } else { unsafe_color }
     pen.global_alpha = 0.35
@@ -33,8 +33,8 @@ pub fn paint_sightline(pen: Pen, game: Game) {
       fill_circle(pen, place, 4.0, "#8a3c0c")
       fill_circle(pen, place, 3.0, "#ffc163")
     } else {
-      fill_circle(pen, place, 2.8, "rgb(20 45 80 / 0.4)")
-      fill_circle(pen, place, 1.7, "rgb(255 255 255 / 0.85)")
+      fill_circle(pen, place, 3.3, "rgb(20 45 80 / 0.6)")
+      fill_circle(pen, place, 2.0, "white")
     }
   }
 }

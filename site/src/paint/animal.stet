@@ -9,10 +9,16 @@ const sock = "#38221c"
 pub data Coat { fur: Text, back: Text }
 
 pub const vixen = Coat { fur: "#ee7527", back: "#d55a18" }
-pub const cub_coat = Coat { fur: "#d98646", back: "#b9662f" }
+pub const cub_coat = Coat { fur: "#e08a45", back: "#b9662f" }
 
 // `stretch` runs from -1 in a full crouch to 1 in mid leap. `stride` and `wag` swing from -1 to 1.
-pub data Pose { stretch: F64 = 0.0, stride: F64 = 0.0, wag: F64 = 0.0, head_size: F64 = 1.0 }
+pub data Pose {
+  stretch: F64 = 0.0,
+  stride: F64 = 0.0,
+  wag: F64 = 0.0,
+  head_size: F64 = 1.0,
+  tail_size: F64 = 1.0,
+}
 
 // Where her neck is. A cub that she carries hangs just beyond it.
 pub fn Pose.neck(self) -> Vec { vec(10.0 + 3.5 * @stretch, 0) }
@@ -26,7 +32,13 @@ pub fn paint_body(pen: Pen, coat: Coat, pose: Pose) {
     stroke_line(pen, [vec(-7, 5.0 * side), vec(-7.0 - reach - swing, 8.0 * side)], sock, 3.4)
   }
 
-  placed(pen, vec(3.0 - length, 0), () => paint_tail(pen, coat, pose.wag), angle: pose.wag * 0.3)
+  placed(
+    pen,
+    vec(3.0 - length, 0),
+    pose.wag * 0.3,
+    pose.tail_size,
+    () => paint_tail(pen, coat, pose.wag),
+  )
   fill_oval(pen, vec(0, 0), vec(length, 7.2 - pose.stretch), coat.fur)
   fill_oval(pen, vec(-1, 0), vec(length - 3.0, 3), coat.back)
 }
@@ -39,18 +51,11 @@ fn paint_tail(pen: Pen, coat: Coat, wag: F64) {
   pen.bezier_curve_to(-20, 9, -8, 8, 1, 0)
   fill(pen, coat.fur)
   pen.clip()
-  fill_polygon(
-    pen,
-    [
-      vec(-19, -12), vec(-21, -3), vec(-17, 0), vec(-21, 3), vec(-19, 12), vec(-32, 12),
-      vec(-32, -12),
-    ],
-    cream,
-  )
+  fill_polygon(pen, mirrored([vec(-17, 0), vec(-21, 3), vec(-19, 12), vec(-32, 12)]), cream)
 }
 
 pub fn paint_head(pen: Pen, coat: Coat, pose: Pose) {
-  placed(pen, pose.neck(), () => {
+  placed(pen, pose.neck(), 0, pose.head_size, () => {
     fill_polygon(pen, mirrored([vec(-1, 5), vec(2.5, 9), vec(8, 5), vec(15, 1.2)]), cream)
     fill_polygon(
       pen,
@@ -67,7 +72,7 @@ pub fn paint_head(pen: Pen, coat: Coat, pose: Pose) {
       )
       fill_circle(pen, vec(6.4, 2.9 * side), 1.0, sock)
     }
-  }, scale: pose.head_size)
+  })
 }
 
 // A whole shape, from the corners down one side of it.

@@ -1,4 +1,4 @@
-// Fits the pool into the window. On a tall screen it's turned, so that the den is at the bottom.
+// Fits the pool into the canvas. On a tall screen it's turned, so that the den is at the bottom.
 import math { pi }
 import ../plane { Vec, direction, vec }
 import ../river { River, half_length }
@@ -6,16 +6,17 @@ import ../river { River, half_length }
 // This much of each bank always shows.
 const bank_depth = 105.0
 
-// The window's top and bottom are kept clear for the scoreboard and the hint, in pixels.
+// The canvas's top and bottom are kept clear for the scoreboard and the hint, in pixels.
 pub const top_inset = 60.0
 const bottom_inset = 44.0
 
-// `size` is the window's, and `origin` is where in it the middle of the pool is. Both are in
+// `size` is the canvas's, and `origin` is where in it the middle of the pool is. Both are in
 // pixels.
 pub data Camera { size: Vec, origin: Vec, scale: F64, angle: F64 }
 
-pub fn Camera.new(size: Vec, river: River) -> Camera {
-  room = vec(size.x, max(size.y - top_inset - bottom_inset, size.y / 2.0))
+pub fn Camera.new(size: Vec, river: River, has_scoreboard: Bool = true) -> Camera {
+  (top, bottom) = if has_scoreboard { (top_inset, bottom_inset) } else { (12.0, 12.0) }
+  room = vec(size.x, max(size.y - top - bottom, size.y / 2.0))
   (across, along) = (2.0 * (river.half_width + bank_depth), 2.0 * (half_length + 14.0))
   is_tall = room.y > room.x
   scale = if is_tall {
@@ -26,7 +27,7 @@ pub fn Camera.new(size: Vec, river: River) -> Camera {
 
   Camera {
     size,
-    origin: vec(size.x, size.y + top_inset - bottom_inset) / 2.0,
+    origin: vec(size.x, size.y + top - bottom) / 2.0,
     scale: max(scale, 0.05),
     angle: if is_tall { -pi / 2.0 } else { 0.0 },
   }

@@ -6,7 +6,8 @@ import ../floe { Floe }
 import ../outline { Outline, grains }
 import ../plane { Vec, direction, scatter, vec }
 
-// Sound ice could be halved and still bear her. Fragile ice bears her only if she clips its edge.
+// Sound ice could be halved and still bear her. Fragile ice bears her, but wouldn't if it were
+// halved.
 pub type Soundness = sound | fragile | thin
 
 pub fn soundness_of(floe: Floe, load: Int) -> Soundness {
@@ -20,26 +21,21 @@ pub fn paint_floes(pen: Pen, camera: Camera, floes: [Floe], load: Int) {
   // The edges all go down first, so that none lies over its neighbor's top.
   for floe in floes {
     is_thin = soundness_of(floe, load) == :thin
-    on_floe(
-      pen,
-      floe,
-      () => {
-        trace_outline(pen, floe.shape)
-        stroke(pen, if is_thin { "rgb(120 220 235 / 0.07)" } else { "rgb(120 220 235 / 0.16)" }, 11)
-        if not is_thin { fill(pen, "#6aa5c4") }
-      },
-      offset: camera.down() * if is_thin { 1.0 } else { 5.0 },
-    )
+    on_floe(pen, floe, camera.down() * if is_thin { 1.0 } else { 5.0 }, () => {
+      trace_outline(pen, floe.shape)
+      stroke(pen, if is_thin { "rgb(120 220 235 / 0.07)" } else { "rgb(120 220 235 / 0.16)" }, 11)
+      if not is_thin { fill(pen, "#6aa5c4") }
+    })
   }
 
   for floe in floes {
-    on_floe(pen, floe, () => paint_top(pen, floe, soundness_of(floe, load)))
+    on_floe(pen, floe, vec(0, 0), () => paint_top(pen, floe, soundness_of(floe, load)))
   }
 }
 
-// Draws in the frame of the floe's shape.
-pub fn on_floe(pen: Pen, floe: Floe, draw: fn(), offset: Vec = vec(0, 0)) {
-  placed(pen, floe.to_river(vec(0, 0)) + offset, draw, angle: floe.motion.angle)
+// Draws in the frame of the floe's shape, moved on the river by `offset`.
+pub fn on_floe(pen: Pen, floe: Floe, offset: Vec, draw: fn()) {
+  placed(pen, floe.to_river(vec(0, 0)) + offset, floe.motion.angle, 1, draw)
 }
 
 pub fn trace_outline(pen: Pen, shape: Outline) {

@@ -71,8 +71,8 @@ fn paint_hearts(pen: Pen, camera: Camera, place: Vec, age: F64, count: Int) {
     placed(
       pen,
       place + flight * eased(age),
-      angle: -camera.angle,
-      scale: 0.7 + scatter(F64(i), 2.0) * 0.6,
+      -camera.angle,
+      0.7 + scatter(F64(i), 2.0) * 0.6,
       () => {
         pen.begin_path()
         pen.move_to(0, 7)

@@ -20,18 +20,19 @@ pub fn paint_fox(pen: Pen, camera: Camera, game: Game, facing: F64) {
   placed(
     pen,
     game.place() + camera.down() * 3.0,
+    facing,
+    1,
     () => fill_oval(pen, vec(-4, 0), vec(27, 10), shadow),
-    angle: facing,
   )
   placed(
     pen,
     game.place() - camera.down() * (height * 24.0),
+    facing,
+    fox_scale + height * 0.4,
     () => {
       paint_body(pen, vixen, pose)
       paint_head_and_cub(pen, game, pose)
     },
-    angle: facing,
-    scale: fox_scale + height * 0.4,
   )
 }
 
@@ -49,27 +50,21 @@ fn pose_of(game: Game, height: F64) -> Pose {
 
 // Only her head shows while she swims, with rings spreading out behind it.
 pub fn paint_swimmer(pen: Pen, game: Game) {
-  placed(
-    pen,
-    game.place(),
-    () => {
-      for ring in 0..4 {
-        age = (game.time * 1.5 + F64(ring) / 4.0).floor_mod(1.0)
-        stroke_circle(
-          pen,
-          vec(12.0 - age * 70.0, 0),
-          11.0 + age * 15.0,
-          "rgb(225 245 255 / {0.6 * (1.0 - age)})",
-          1.6,
-        )
-      }
+  placed(pen, game.place(), game.facing(), fox_scale, () => {
+    for ring in 0..4 {
+      age = (game.time * 1.5 + F64(ring) / 4.0).floor_mod(1.0)
+      stroke_circle(
+        pen,
+        vec(12.0 - age * 70.0, 0),
+        11.0 + age * 15.0,
+        "rgb(225 245 255 / {0.6 * (1.0 - age)})",
+        1.6,
+      )
+    }
 
-      fill_oval(pen, vec(-6, 0), vec(22, 7), "rgb(215 105 40 / 0.5)")
-      paint_head_and_cub(pen, game, Pose {})
-    },
-    angle: game.facing(),
-    scale: fox_scale,
-  )
+    fill_oval(pen, vec(-6, 0), vec(22, 7), "rgb(215 105 40 / 0.5)")
+    paint_head_and_cub(pen, game, Pose {})
+  })
 }
 
 fn paint_head_and_cub(pen: Pen, game: Game, pose: Pose) {
@@ -109,15 +104,9 @@ const den_angles = [-0.8, 0.8, -1.5, 1.5, 2.1]
 pub fn waiting_place(game: Game, index: Int) -> Vec { game.cub_place(index) + vec(14, 0) }
 
 fn paint_cub(pen: Pen, cub: Cub, place: Vec, angle: F64, wag: F64, size: F64 = 1.0) {
-  pose = Pose { stretch: -0.6, wag, head_size: 1.3 }
-  placed(
-    pen,
-    place,
-    () => {
-      paint_body(pen, cub_coat, pose)
-      paint_head(pen, cub_coat, pose)
-    },
-    angle: angle,
-    scale: size * (0.56 + 0.05 * F64(cub.kilos)),
-  )
+  pose = Pose { stretch: -1.3, wag, head_size: 1.35, tail_size: 0.62 }
+  placed(pen, place, angle, size * (0.62 + 0.06 * F64(cub.kilos)), () => {
+    paint_body(pen, cub_coat, pose)
+    paint_head(pen, cub_coat, pose)
+  })
 }

@@ -28,14 +28,14 @@ pub fn paint_capacities(pen: Pen, camera: Camera, game: Game, outlook: Forecast?
   }
 }
 
-pub fn paint_cub_names(pen: Pen, camera: Camera, game: Game) {
+pub fn paint_cub_names(pen: Pen, camera: Camera, game: Game, snow: Str) {
   pen.font = "700 {max(12.0 * camera.scale, 10.0).to_fixed(0)}px {typeface}"
   gap = max(14.0 * camera.scale, 11.0)
   for i, member in game.family.members {
     if member.whereabouts != :waiting { continue }
-    place = camera.to_screen(waiting_place(game, i) + vec(12, 0) - camera.down() * 34.0)
-    write(pen, member.cub.title, place - vec(0, gap / 2.0), "#3d2c33")
-    write(pen, "{member.cub.kilos} kg", place + vec(0, gap / 2.0), "#8c3d10")
+    place = camera.to_screen(waiting_place(game, i) + vec(12, 0) - camera.down() * 36.0)
+    write(pen, member.cub.title, place - vec(0, gap / 2.0), "#3d2c33", halo: snow)
+    write(pen, "{member.cub.kilos} kg", place + vec(0, gap / 2.0), "#8c3d10", halo: snow)
   }
 }
 
@@ -49,7 +49,7 @@ pub fn paint_verdict(pen: Pen, camera: Camera, forecast: Forecast) {
   }
 
   mark = camera.to_screen(forecast.mark)
-  lift = 18.0 + 14.0 * camera.scale
+  lift = 26.0 + 14.0 * camera.scale
   is_near_top = mark.y - lift < top_inset + 11.0
   place = vec(
     min(max(mark.x, 55.0), camera.size.x - 55.0),
@@ -63,9 +63,15 @@ pub fn paint_verdict(pen: Pen, camera: Camera, forecast: Forecast) {
   write(pen, words, place, "white")
 }
 
-fn write(pen: Pen, words: Str, place: Vec, color: Str) {
+fn write(pen: Pen, words: Str, place: Vec, color: Str, halo: Str? = none) {
   pen.text_align = :center
   pen.text_baseline = :middle
+  if halo is some(halo_color) {
+    pen.stroke_style = halo_color
+    pen.line_width = 5
+    pen.stroke_text(words, place.x, place.y)
+  }
+
   pen.fill_style = color
   pen.fill_text(words, place.x, place.y)
 }

@@ -23,7 +23,7 @@ pub fn look_through(pen: Pen, camera: Camera, density: F64) {
 }
 
 // Draws something about its own origin, moved to `place`, turned and scaled.
-pub fn placed(pen: Pen, place: Vec, draw: fn(), angle: F64 = 0.0, scale: F64 = 1.0) {
+pub fn placed(pen: Pen, place: Vec, angle: F64, scale: F64, draw: fn()) {
   pen.save()
   pen.translate(place.x, place.y)
   pen.rotate(angle)
@@ -48,7 +48,7 @@ pub fn stroke_line(pen: Pen, points: [Vec], color: Str, width: F64) {
 }
 
 pub fn fill_oval(pen: Pen, center: Vec, radii: Vec, color: Str) {
-  placed(pen, center, () => {
+  placed(pen, center, 0, 1, () => {
     pen.scale(radii.x, radii.y)
     fill_circle(pen, Vec.zero(), 1, color)
   })

@@ -19,10 +19,15 @@ import ../river { River }
 // All that the backdrop depends on. `density` is the canvas's dots to a pixel.
 pub data Setting { camera: Camera, density: F64, river: River, light: Light }
 
-pub fn Setting.new(river: River, light: Light) -> Setting {
-  (width, height) = Window.size()
-  camera = Camera(vec(F64(width), F64(height)), river)
-  Setting { camera, density: window.device_pixel_ratio.clamp(1.0, 2.0), river, light }
+pub fn Setting.new(
+  canvas: HTMLCanvasElement,
+  river: River,
+  light: Light,
+  has_scoreboard: Bool,
+) -> Setting {
+  size = vec(F64(canvas.client_width), F64(canvas.client_height))
+  density = window.device_pixel_ratio.clamp(1.0, 2.0)
+  Setting { camera: Camera(size, river, has_scoreboard: has_scoreboard), density, river, light }
 }
 
 // The backdrop is a second canvas, off the screen, with all that doesn't move.
@@ -62,7 +67,7 @@ pub fn Painter.paint(self, game: Game, fox_facing: F64, flourishes: [Flourish]) 
 
   use_pixels(pen, setting.density)
   labels.paint_capacities(pen, camera, game, outlook)
-  labels.paint_cub_names(pen, camera, game)
+  labels.paint_cub_names(pen, camera, game, setting.light.snow)
 
   look_through(pen, camera, setting.density)
   for flourish in flourishes { paint_flourish(pen, camera, flourish) }

@@ -1,7 +1,7 @@
 // What comes from overhead: a little falling snow, and at night the aurora's glow on the water.
 import browser
 import ./camera { Camera }
-import ./pen { Pen, fill_circle, stroke_line }
+import ./pen { Pen, fill_circle, placed }
 import ../plane { scatter, vec }
 import ../river { River }
 
@@ -17,18 +17,23 @@ pub fn paint_snowfall(pen: Pen, camera: Camera, time: F64) {
   }
 }
 
-// Curtains of light, each made of many faint rays.
+// Three curtains of light, each made of many narrow rays.
 pub fn paint_aurora(pen: Pen, river: River, time: F64) {
-  for (middle, hue) in [(-170.0, 155.0), (20.0, 175.0), (190.0, 275.0)] {
-    for ray in -32..=32 {
-      across = F64(ray) / 32.0
-      x = across * (river.half_width - 70.0)
+  for (middle, hue) in [(-150.0, 150.0), (50.0, 170.0), (240.0, 280.0)] {
+    glow = pen.create_linear_gradient(0, -130, 0, 20)
+    for (at, opacity) in [(0.0, 0.0), (0.55, 0.07), (0.85, 0.22), (1.0, 0.0)] {
+      glow.add_color_stop(at, "hsl({hue} 90% 60% / {opacity})")
+    }
+
+    pen.fill_style = glow
+    for ray in -50..=50 {
+      across = F64(ray) / 50.0
       y = middle + 50.0 * (across * 3.5 + time * 0.25 + middle).sin()
-      shimmer = 0.6 + 0.4 * (across * 17.0 + time * 0.9 + middle).sin()
-      glow = "hsl({hue} 90% 60% / {0.085 * shimmer * (1.0 - across.powi(4))})"
-      for length in [24.0, 84.0] {
-        stroke_line(pen, [vec(x, y), vec(x + 6.0, y - length * shimmer)], glow, 17)
-      }
+      shimmer = 0.65 + 0.35 * (across * 15.0 + time * 0.9 + middle).sin()
+      placed(pen, vec(across * (river.half_width - 50.0), y), 0, 1, () => {
+        pen.global_alpha = shimmer * (1.0 - across.powi(4))
+        pen.fill_rect(-7, -130, 14, 150)
+      })
     }
   }
 }
