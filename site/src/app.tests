@@ -1,4 +1,4 @@
-import test_tabs { BrowserTab, TestColor, css, wait }
+import test_tabs { BrowserTab, TestColor, css, open_blank_tab, wait }
 import ./forecast { forecast }
 import ./game { Game }
 import ./plane { vec }
@@ -190,4 +190,48 @@ test "muting is remembered, and Space jumps without pressing the focused button"
   expect tab.is_visible("Unmute")
   tab.press("m")
   expect tab.is_visible("Mute")
+}
+
+// A patch of this floe that's clear of its number.
+fn color_of_floe(twin: Twin, capacity: Int) -> TestColor {
+  floe = twin.game.ice.floes.first_where(it => it.capacity() == capacity)
+    else panic("there's no such floe")
+  color_at(twin, floe.motion.position + vec(0, 12))
+}
+
+fn is_pale_blue(color: TestColor) -> Bool { 150 < color.r < 200 and color.b > 225 }
+
+// Dark ice lets the water show through, so its hue depends on the river.
+fn is_dark(color: TestColor) -> Bool { color.g < 160 and color.b < 190 }
+
+test "ice is white, blue or dark by what it bears, and is judged afresh when she picks up a cub" {
+  set_time_limit(180s)
+  var twin = Twin(level: :clover_pool)
+  pass(edit twin, 1)
+  expect is_white(color_of_floe(twin, 13)) and is_pale_blue(color_of_floe(twin, 11))
+  expect is_dark(color_of_floe(twin, 3))
+
+  play_until(edit twin, game => game.family.carried() is not none)
+  expect figures(twin.tab)[0] == "8 kg"
+  expect is_white(color_of_floe(twin, 16)) and is_pale_blue(color_of_floe(twin, 13))
+  expect is_pale_blue(color_of_floe(twin, 8)) and is_dark(color_of_floe(twin, 7))
+}
+
+test "a leap that would get her wet is marked in red" {
+  var twin = Twin()
+  press(edit twin)
+  pass_until(edit twin, is_aimed_at_water)
+  mark = forecast(twin.game)?.mark else panic("she isn't aiming")
+  color = color_at(twin, mark + vec(7, 0))
+  expect color.r > 220 and color.g < 110
+}
+
+test "saved stars that can't be read count as none, and the scoreboard fits a small phone" {
+  tab = open_blank_tab()
+  tab.resize(360, 640)
+  tab.store(:local, "records", `{"stars":{"first_thaw":99}}`)
+  tab.visit("/")
+  expect stars(tab, 1) == "0 of 3 stars"
+  tab.click(css("#river-6"))
+  expect not tab.overflows_horizontally(css(".scoreboard"))
 }

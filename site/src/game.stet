@@ -126,11 +126,17 @@ pub fn Game.take_events(edit self) -> List<Event> { replace(edit @events, []) }
 
 // The button goes down. It does nothing if she's busy, or is already gathering.
 pub fn Game.gather(edit self) {
+  claim identical(self, Game { ..old self, held_seconds: @held_seconds })
+
   if @can_leap() and @held_seconds is none { @held_seconds = 0.0 }
 }
 
 // Calls off the jump that she's gathering.
-pub fn Game.relax(edit self) { @held_seconds = none }
+pub fn Game.relax(edit self) {
+  claim identical(self, Game { ..old self, held_seconds: none })
+
+  @held_seconds = none
+}
 
 // The leap that she'd make if the button were let go now.
 pub fn Game.planned_leap(self) -> Leap? {
@@ -150,6 +156,9 @@ pub fn Game.planned_leap(self) -> Leap? {
 
 // The button comes up.
 pub fn Game.release(edit self) {
+  claim identical(@ice, old @ice) and identical(@family, old @family)
+  claim identical(@fox, old @fox) or @fox is :leaping(_)
+
   held_seconds = @held_seconds else return
   if @planned_leap() is some(leap) {
     @events.push(:leapt)

@@ -3,12 +3,12 @@ import ./floe { Floe, slab }
 // The water is still, and about 300 wide, so a floe in the middle is one leap from either bank.
 const pond = River { half_width: 150.0, current: :wheel, speed: 0.0 }
 
-fn game_with(take floes: List<Floe>, litter: [Cub] = [:rowan]) -> Game {
+pub fn game_with(take floes: List<Floe>, litter: [Cub] = [:rowan]) -> Game {
   Game(pond, Ice(floes), litter)
 }
 
 // This much ice lies out of the way, so that the game isn't over for want of any.
-fn spare_floe() -> Floe { slab(100, 100, vec(0, 250)) }
+pub fn spare_floe() -> Floe { slab(100, 100, vec(0, 250)) }
 
 fn Game.pass(edit self, seconds: F64) {
   for _ in 0..(seconds * 100.0).round().to_int_clamped() { @advance(0.01) }
@@ -143,4 +143,19 @@ test "ice that drifts under a leap at open water catches her" {
   var game = game_with([floe])
   game.leap_to(vec(0, 0))
   expect game.fox is :riding(_) and game.ice.floes.size == 2
+}
+
+// She's on the home bank, gathering a jump that would land on `target`.
+pub fn aiming_at(target: Vec, take floes: List<Floe>) -> Game {
+  var game = game_with(floes)
+  game.aim_at(target)
+  game
+}
+
+// A game that she has won with these figures.
+pub fn won_after(leaps: Int, swims: Int) -> Game {
+  var game = game_with([spare_floe()])
+  _ = game.family.pick_up(0)
+  _ = game.family.put_down()
+  Game { ..game, leaps, swims }
 }

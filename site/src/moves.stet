@@ -14,6 +14,12 @@ pub fn Game.advance(edit self, seconds: F64) {
     @ice.floes.size == old @ice.floes.size + 1
   }
 
+  // A cub that's home stays home, and she can only bring one there by reaching the den herself.
+  claim @family.home_count() == old @family.home_count()
+    or (@family.home_count() == old @family.home_count() + 1
+      and old @fox is :trotting(journey)
+      and journey.bank == :home)
+
   // Until she leaps, she stays on the same piece, however it's jostled.
   claim if old @fox is :riding(before) {
     @fox is :riding(after) and after.footing.floe == before.footing.floe

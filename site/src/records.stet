@@ -39,17 +39,3 @@ pub fn Records.suggested_level(self) -> Level {
     else Level.all.first_where(level => @best(level) < 3)
     else :first_thaw
 }
-
-test "the suggestion moves on as rivers are won, and a worse game takes no star away" {
-  var records = Records {}
-  expect records.suggested_level() == :first_thaw
-  records.add(:first_thaw, 3)
-  records.add(:first_thaw, 1)
-  expect records.best(:first_thaw) == 3 and records.suggested_level() == :alder_bend
-
-  for level in Level.all {
-    records.add(level, if level == :otter_race { 2 } else { 3 })
-  }
-
-  expect records.suggested_level() == :otter_race
-}

@@ -1,6 +1,6 @@
 // A page, and a game of the test's own that's given the same frames and the same presses. The tests
 // compare what the page shows with what the twin says is so.
-import test_tabs { BrowserTab, TestColor, open_blank_tab, role, wait }
+import test_tabs { BrowserTab, TestColor, css, open_blank_tab, role, wait }
 import ./autopilot { Autopilot }
 import ./game { Game }
 import ./level { Level }
@@ -11,15 +11,20 @@ pub data Twin { tab: BrowserTab, game: Game, window: Vec }
 
 pub fn river() -> Text { role(:img, "The river") }
 
-pub fn Twin.new(width: Int = 820, height: Int = 772, has_touch: Bool = false) -> Twin {
+pub fn Twin.new(
+  level: Level = :first_thaw,
+  width: Int = 820,
+  height: Int = 772,
+  has_touch: Bool = false,
+) -> Twin {
   tab = open_blank_tab()
   if has_touch { tab.add_touch_screen() }
   tab.resize(width, height)
   tab.set_frame_rate(20)
   tab.visit("/")
   wait(50ms)
-  tab.click("Play First Thaw")
-  Twin { tab, game: Level.first_thaw.start(), window: vec(F64(width), F64(height)) }
+  tab.click(css("#river-{level.number()}"))
+  Twin { tab, game: level.start(), window: vec(F64(width), F64(height)) }
 }
 
 pub fn pass(edit twin: Twin, frames: Int) {

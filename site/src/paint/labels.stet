@@ -10,21 +10,28 @@ import ../plane { Vec, vec }
 
 const typeface = "ui-rounded, system-ui, sans-serif"
 
+data Label { words: Text, place: Vec, is_on_dark_ice: Bool }
+
 // Each floe that could bear her alone says how many kilograms it bears. The floes that she's on and
 // aiming at don't, since the number would be covered up.
-pub fn paint_capacities(pen: Pen, camera: Camera, game: Game, outlook: Forecast?) {
+fn capacity_labels(game: Game, outlook: Forecast?) -> List<Label> {
   ridden = if game.fox is :riding(perch) { perch.footing.floe } else { none }
   target = if outlook?.landing is some(:ice(split)) { split.footing.floe } else { none }
-  pen.font = "700 {max(15.0 * camera.scale, 11.0).to_fixed(0)}px {typeface}"
+  var labels = List<Label>()
   for i, floe in game.ice.floes {
     if i == ridden or i == target or not floe.bears(fox_kilos) { continue }
-    color = if floe.bears(game.family.load()) {
-      "rgb(38 92 135 / 0.75)"
-    } else {
-      "rgb(215 238 252 / 0.7)"
-    }
+    is_on_dark_ice = not floe.bears(game.family.load())
+    labels.push(Label { words: "{floe.capacity()}", place: floe.motion.position, is_on_dark_ice })
+  }
 
-    write(pen, "{floe.capacity()}", camera.to_screen(floe.motion.position), color)
+  labels
+}
+
+pub fn paint_capacities(pen: Pen, camera: Camera, game: Game, outlook: Forecast?) {
+  pen.font = "700 {max(15.0 * camera.scale, 11.0).to_fixed(0)}px {typeface}"
+  for label in capacity_labels(game, outlook) {
+    color = if label.is_on_dark_ice { "#d7eefc" } else { "#2f628c" }
+    write(pen, label.words, camera.to_screen(label.place), color)
   }
 }
 
@@ -39,15 +46,14 @@ pub fn paint_cub_names(pen: Pen, camera: Camera, game: Game, snow: Str) {
   }
 }
 
-// A tag by the mark, with what her piece would bear.
-pub fn paint_verdict(pen: Pen, camera: Camera, forecast: Forecast) {
-  :ice(split) = forecast.landing else return
-  words = if forecast.is_safe {
-    "bears {split.capacity()} kg"
-  } else {
-    "only {split.capacity()} kg"
-  }
+// What her piece would bear, if she's aiming at ice.
+fn verdict(forecast: Forecast) -> Text? {
+  :ice(split) = forecast.landing else return none
+  "{if forecast.is_safe { "bears" } else { "only" }} {split.capacity()} kg"
+}
 
+pub fn paint_verdict(pen: Pen, camera: Camera, forecast: Forecast) {
+  words = verdict(forecast) else return
   mark = camera.to_screen(forecast.mark)
   lift = 26.0 + 14.0 * camera.scale
   is_near_top = mark.y - lift < top_inset + 11.0
