@@ -18,19 +18,26 @@ pub fn paint_floes(pen: Pen, camera: Camera, floes: [Floe], load: Int) {
   // Wide strokes round so many corners are much quicker to draw without round joins.
   pen.line_join = :bevel
 
-  // The edges all go down first, so that none lies over its neighbor's top.
+  // The sides all go down first, so that none lies over its neighbor's top.
   for floe in floes {
-    is_thin = soundness_of(floe, load) == :thin
-    on_floe(pen, floe, camera.down() * if is_thin { 1.0 } else { 5.0 }, () => {
-      trace_outline(pen, floe.shape)
-      stroke(pen, if is_thin { "rgb(120 220 235 / 0.07)" } else { "rgb(120 220 235 / 0.16)" }, 11)
-      if not is_thin { fill(pen, "#6aa5c4") }
-    })
+    if soundness_of(floe, load) == :thin { continue }
+    on_floe(
+      pen,
+      floe,
+      camera.down() * 9.0,
+      () => fill_outline(pen, floe.shape, "rgb(120 220 235 / 0.2)"),
+    )
+    on_floe(pen, floe, camera.down() * 5.0, () => fill_outline(pen, floe.shape, "#6aa5c4"))
   }
 
   for floe in floes {
     on_floe(pen, floe, vec(0, 0), () => paint_top(pen, floe, soundness_of(floe, load)))
   }
+}
+
+fn fill_outline(pen: Pen, shape: Outline, color: Str) {
+  trace_outline(pen, shape)
+  fill(pen, color)
 }
 
 // Draws in the frame of the floe's shape, moved on the river by `offset`.

@@ -52,6 +52,7 @@ pub fn Painter.prepare(edit self, setting: Setting) {
 
   look_through(@backdrop, setting.camera, setting.density)
   paint_water(@backdrop, setting.camera, setting.river, setting.light)
+  if setting.light == :night { sky.paint_aurora(@backdrop, setting.river) }
   paint_land(@backdrop, setting.camera, setting.river, setting.light)
 }
 
@@ -85,7 +86,6 @@ pub fn Painter.paint(self, game: Game, fox_facing: F64, flourishes: [Flourish]) 
 
 // The water, and what floats or swims in it.
 fn paint_river(pen: Pen, setting: Setting, game: Game, outlook: Forecast?) {
-  if setting.light == :night { sky.paint_aurora(pen, game.river, game.time) }
   paint_current(pen, setting.camera, game.river, game.time)
   if game.fox is :swimming(_) { foxes.paint_swimmer(pen, game) }
   paint_floes(pen, setting.camera, game.ice.floes, game.family.load())

@@ -18,7 +18,7 @@ pub fn paint_snowfall(pen: Pen, camera: Camera, time: F64) {
 }
 
 // Three curtains of light, each made of many narrow rays.
-pub fn paint_aurora(pen: Pen, river: River, time: F64) {
+pub fn paint_aurora(pen: Pen, river: River) {
   for (middle, hue) in [(-150.0, 150.0), (50.0, 170.0), (240.0, 280.0)] {
     glow = pen.create_linear_gradient(0, -130, 0, 20)
     for (at, opacity) in [(0.0, 0.0), (0.55, 0.07), (0.85, 0.22), (1.0, 0.0)] {
@@ -28,8 +28,8 @@ pub fn paint_aurora(pen: Pen, river: River, time: F64) {
     pen.fill_style = glow
     for ray in -50..=50 {
       across = F64(ray) / 50.0
-      y = middle + 50.0 * (across * 3.5 + time * 0.25 + middle).sin()
-      shimmer = 0.65 + 0.35 * (across * 15.0 + time * 0.9 + middle).sin()
+      y = middle + 50.0 * (across * 3.5 + middle).sin()
+      shimmer = 0.65 + 0.35 * (across * 15.0 + middle).sin()
       placed(pen, vec(across * (river.half_width - 50.0), y), 0, 1, () => {
         pen.global_alpha = shimmer * (1.0 - across.powi(4))
         pen.fill_rect(-7, -130, 14, 150)
