@@ -103,6 +103,9 @@ test "a jump that's interrupted never happens, and the next one works" {
   tab.key_up("space")
   tab.click("Carry on")
   wait(200ms)
+
+  // If she were still crouching, this tap would let her go.
+  tab.press("space")
   expect figures(tab)[1] == "0 / 8"
 
   tab.key_down("space")

@@ -1,5 +1,7 @@
+import ./floe { slab }
+import ./game { aiming_at, spare_floe }
 import ./level { Level }
-import ./plane { distance }
+import ./plane { distance, vec }
 
 // She waits for this many twentieths of a second, and then holds the button for this many.
 type Pause = Int where 0 <= it <= 80
@@ -33,4 +35,10 @@ test "a leap turns out just as it was forecast" (level: Level, moves: [(Pause, H
       :water => expect distance(game.place(), mark) < 9.0 and not is_safe
     }
   }
+}
+
+test "a piece that bears 8 kg is safe for her alone, and not with a cub of 4" {
+  has_cub = each(false, true)
+  game = aiming_at(vec(0, 0), [slab(80, 80, vec(0, 0)), spare_floe()], has_cub: has_cub)
+  expect forecast(game)?.is_safe == not has_cub
 }

@@ -145,9 +145,10 @@ test "ice that drifts under a leap at open water catches her" {
   expect game.fox is :riding(_) and game.ice.floes.size == 2
 }
 
-// She's on the home bank, gathering a jump that would land on `target`.
-pub fn aiming_at(target: Vec, take floes: List<Floe>) -> Game {
+// She's on the home bank, gathering a jump that would land on `target`. Her cub weighs 4 kg.
+pub fn aiming_at(target: Vec, take floes: List<Floe>, has_cub: Bool = false) -> Game {
   var game = game_with(floes)
+  if has_cub { _ = game.family.pick_up(0) }
   game.aim_at(target)
   game
 }

@@ -22,6 +22,16 @@ test "the crack follows the leap across the river, whichever way the floe has tu
   expect distance(ice.floes[1].motion.position, vec(0, -40)) < 1.5
 }
 
+test "the crack follows the leap on a floe that lies at a slant" {
+  ice = Ice([slab(100, 100, vec(0, 0), angle: each(0.4, 2.0, -1.0))])
+  landing = footing(ice, 0, -20)
+  crack = ice.crack_from(vec(-200, -20), landing) else panic("there's no crack")
+  expect crack.bends.size > 12
+  for bend in crack.bends {
+    expect ice.floes[0].to_river(to_vec(bend)).y.is_near(-22.0, 3.1)
+  }
+}
+
 test "she won't step off her floe" {
   ice = Ice([slab(40, 40, vec(0, 0))])
   start = footing(ice, 0, 0)
