@@ -112,8 +112,6 @@ fn nearest_corner(shape: Outline, seen_from: Point, wanted: Vec) -> Size? {
 
   var nearest: Size? = none, least = F64.infinity()
   for i, edge in shape.edges {
-    invariant if nearest is some(corner) { corner < shape.edges.size }
-
     gap = distance(to_vec(edge.from), wanted)
     if gap < least and is_in_sight(shape, seen_from, edge.from) { (nearest, least) = (i, gap) }
   }

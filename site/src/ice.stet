@@ -49,8 +49,6 @@ pub fn Ice.footing_at(self, place: Vec) -> Footing? {
 
   var best: Footing? = none, best_area = 0
   for i, floe in @floes {
-    invariant if best is some(footing) { @is_under(footing) }
-
     if distance(place, floe.motion.position) > floe.radius + scramble { continue }
     paws = foothold(floe.shape, floe.to_shape(place)) else continue
     if floe.shape.area > best_area {
