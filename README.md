@@ -36,6 +36,7 @@ A floe's outline has whole-number corners, so its area is exact, and so is the a
 **Only tested**
 
 - A crack follows the line of the jump to within 8 units, where she's about 70 long. Wherever she has a foothold a crack is found, and both pieces have some area and don't cross themselves.
+- That she turns, leaps, swims and fetches cubs when she should. The proofs mostly say what can't happen.
 - Which floe she comes down on, and the mapping between a floe's outline and its place on the river.
 - A leap at ice or at a bank turns out just as it was forecast.
 - The current and the jostling, which keep the ice in the pool.

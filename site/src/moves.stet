@@ -7,7 +7,7 @@ pub fn Game.advance(edit self, seconds: F64) {
   claim @ice.starting_area == old @ice.starting_area
 
   // Only a landing changes the shape of any ice.
-  claim if old @fox is not :leaping(_) { have_same_shapes(@ice, old @ice) }
+  claim if old @fox is not :leaping(_) or @fox is :leaping(_) { have_same_shapes(@ice, old @ice) }
 
   // She can't get onto the ice without cracking it, and one landing makes just one more piece.
   claim if old @fox is not :riding(_) and @fox is :riding(_) {
