@@ -62,6 +62,20 @@ test "a cub is followed all the way home, and the stars are kept" {
   expect tab.is_focused("Play Alder Bend")
 }
 
+test "after two minutes on the last river, the page still shows its twin's game" {
+  set_time_limit(300s)
+  var twin = Twin(level: :last_ice, width: 480, height: 400)
+
+  // With a fresh autopilot every five seconds, one press comes in the very frame that she lands.
+  for round in 0..24 {
+    play_until(edit twin, game => game.time > F64(round) * 5.0)
+    expect figures(twin.tab)[1] == "{twin.game.leaps} / 50"
+    if twin.game.can_leap() { expect is_fur(color_at(twin, twin.game.place())) }
+  }
+
+  expect twin.game.leaps > 20
+}
+
 fn is_aimed_at_water(game: Game) -> Bool {
   forecast(game) is some(it)
     and it.landing is :water

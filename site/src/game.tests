@@ -145,6 +145,17 @@ test "ice that drifts under a leap at open water catches her" {
   expect game.fox is :riding(_) and game.ice.floes.size == 2
 }
 
+test "a frame that takes no time changes nothing, even just after she lands on a spinning floe" {
+  var floe = slab(100, 100, vec(0, 0))
+  floe.motion.spin = 0.5
+  var game = game_with([floe])
+  game.leap_to(vec(0, 0))
+  motion = copy game.ice.floes[0].motion
+  game.advance(0.0)
+  expect game.fox is :riding(_) and motion.spin > 0.4
+  expect game.ice.floes[0].motion == motion
+}
+
 // She's on the home bank, gathering a jump that would land on `target`. Her cub weighs 4 kg.
 pub fn aiming_at(target: Vec, take floes: List<Floe>, has_cub: Bool = false) -> Game {
   var game = game_with(floes)

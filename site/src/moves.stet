@@ -6,6 +6,9 @@ pub fn Game.advance(edit self, seconds: F64) {
   require 0.0 <= seconds <= longest_step
   claim @ice.starting_area == old @ice.starting_area
 
+  // Two frames can carry the same time, and the second mustn't alter how the game goes.
+  claim if seconds == 0.0 { identical(self, old self) }
+
   // Only a landing changes the shape of any ice.
   claim if old @fox is not :leaping(_) or @fox is :leaping(_) { have_same_shapes(@ice, old @ice) }
 
@@ -25,6 +28,7 @@ pub fn Game.advance(edit self, seconds: F64) {
     @fox is :riding(after) and after.footing.floe == before.footing.floe
   }
 
+  if seconds == 0.0 { return }
   @time += seconds
   @held_seconds = @held_seconds.map(held => held + seconds)
   if @fox is :leaping(leap) { return @fly(copy leap, seconds) }

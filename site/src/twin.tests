@@ -1,6 +1,6 @@
 // A page, and a game of the test's own that's given the same frames and the same presses. The tests
-// compare what the page shows with what the twin says is so. Rounding parts the two after a minute
-// or so of play, so keep each game shorter than that.
+// compare what the page shows with what the twin says is so. The page also gets a frame that takes
+// no time at each step of a test, which changes nothing, so the two agree however long they play.
 import test_tabs { BrowserTab, TestColor, css, open_blank_tab, role, wait }
 import ./autopilot { Autopilot }
 import ./game { Game }
