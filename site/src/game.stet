@@ -138,9 +138,26 @@ pub fn Game.relax(edit self) {
   @held_seconds = none
 }
 
+// The spot that she's aiming at, if she has gathered enough for a leap.
+spec fn Game.target(self) -> Vec? {
+  reach = fox.reach_after(try @held_seconds)
+  if reach < fox.shortest_leap { none } else { @place() + direction(@facing()) * reach }
+}
+
 // The leap that she'd make if the button were let go now.
 pub fn Game.planned_leap(self) -> Leap? {
+  claim (result is none) == (@target() is none)
   claim if result is some(leap) and leap.footing is some(footing) { @ice.is_under(footing) }
+
+  // A leap at a bank goes to that very spot, whatever ice is touching it. Anywhere else, she goes
+  // for the ice if there is any.
+  claim if result is some(leap) and @target() is some(target) {
+    if @river.bank_at(target) is none {
+      leap.footing == @ice.footing_at(target)
+    } else {
+      leap.footing is none and identical(leap.to, target)
+    }
+  }
 
   reach = fox.reach_after(try @held_seconds)
   if reach < fox.shortest_leap { return none }
@@ -157,7 +174,14 @@ pub fn Game.planned_leap(self) -> Leap? {
 // The button comes up.
 pub fn Game.release(edit self) {
   claim identical(@ice, old @ice) and identical(@family, old @family)
-  claim identical(@fox, old @fox) or @fox is :leaping(_)
+  claim identical(@river, old @river) and @swims == old @swims
+
+  // She makes the leap that was planned, if there was one, and it's counted.
+  claim if (old self).planned_leap() is some(leap) {
+    identical(@fox, :leaping(leap)) and @leaps == old @leaps + 1
+  } else {
+    identical(@fox, old @fox) and @leaps == old @leaps
+  }
 
   held_seconds = @held_seconds else return
   if @planned_leap() is some(leap) {

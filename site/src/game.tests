@@ -145,6 +145,20 @@ test "ice that drifts under a leap at open water catches her" {
   expect game.fox is :riding(_) and game.ice.floes.size == 2
 }
 
+test "a leap at a bank ends on the bank, even where a floe is touching that spot" {
+  bank = each(Bank.all)
+  target = vec(pond.shore(bank, 100.0) + bank.side, 100)
+  touching = slab(60, 60, target - vec(bank.side * 29.0, 0))
+  var game = game_with([slab(100, 100, vec(0, 0)), touching])
+  game.leap_to(vec(0, 0))
+  game.ice = Ice([game.ice.floes[0], touching])
+  expect game.ice.footing_at(target)?.floe == 1
+
+  game.leap_to(target)
+  expect game.fox is :trotting(journey) and journey.bank == bank
+  expect distance(game.place(), target) < 1e-6 and game.capacities() == [13, 9]
+}
+
 test "a frame that takes no time changes nothing, even just after she lands on a spinning floe" {
   var floe = slab(100, 100, vec(0, 0))
   floe.motion.spin = 0.5

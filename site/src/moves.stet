@@ -4,13 +4,32 @@ part of game
 // Moves everything on by a moment.
 pub fn Game.advance(edit self, seconds: F64) {
   require 0.0 <= seconds <= longest_step
-  claim @ice.starting_area == old @ice.starting_area
+  claim @ice.starting_area == old @ice.starting_area and identical(@river, old @river)
 
   // Two frames can carry the same time, and the second mustn't alter how the game goes.
   claim if seconds == 0.0 { identical(self, old self) }
 
   // Only a landing changes the shape of any ice.
   claim if old @fox is not :leaping(_) or @fox is :leaping(_) { have_same_shapes(@ice, old @ice) }
+
+  // A leap keeps its course, and ends when its time is up.
+  claim if seconds > 0.0 and old @fox is :leaping(leap) {
+    if seconds < leap.duration - leap.elapsed {
+      identical(@fox, :leaping(Leap { ..leap, elapsed: leap.elapsed + seconds }))
+    } else {
+      @fox is not :leaping(_)
+    }
+  }
+
+  // A leap at a bank ends on that spot of the bank, and cracks nothing.
+  claim if old @fox is :leaping(leap) and @fox is not :leaping(_) {
+    if leap.footing is none and @river.bank_at(leap.to) is some(bank) {
+      @fox is :trotting(journey)
+        and journey.bank == bank
+        and identical(journey.place, leap.to)
+        and have_same_shapes(@ice, old @ice)
+    }
+  }
 
   // She can't get onto the ice without cracking it, and one landing makes just one more piece.
   claim if old @fox is not :riding(_) and @fox is :riding(_) {
