@@ -46,7 +46,7 @@ fn body_of(floe: Floe) -> Body {
     motion: floe.motion,
     corners: floe.hull.map(corner => floe.motion.position + corner.rotate(turn)),
     radius: floe.radius,
-    mass: F64(max(floe.shape.area, 1)),
+    mass: F64(floe.shape.area),
   }
 }
 

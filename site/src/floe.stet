@@ -77,7 +77,7 @@ pub fn Floe.to_shape(self, place: Vec) -> Vec {
 
 // Cracks the floe in two. The first piece is the one under `paws`.
 pub fn Floe.split(self, crack: Crack, paws: Point) -> (Floe, Floe) {
-  require crack.end < @shape.edges.size
+  proved require @shape.is_parted_by(crack)
   claim result.0.shape.area + result.1.shape.area == @shape.area
   claim if @shape.covers(paws) {
     result.0.shape.covers(paws) and not result.1.shape.covers(paws)

@@ -34,7 +34,7 @@ pub fn center_of(shape: Outline) -> Vec {
     moment += (to_vec(edge.from) + to_vec(edge.to)) * F64(edge.sweep())
   }
 
-  if shape.area > 0 { moment / (3.0 * F64(shape.area)) } else { to_vec(shape.edges[0].from) }
+  moment / (3.0 * F64(shape.area))
 }
 
 fn distance_to_rim(shape: Outline, spot: Vec) -> F64 {
@@ -66,7 +66,7 @@ pub fn foothold(shape: Outline, aim: Vec) -> Point? {
 // The crack that's made by landing on `paws`, while travelling along the unit vector `heading`. It
 // passes on the side of her that's away from the middle, so clipping an edge only shaves it off.
 pub fn crack_along(shape: Outline, paws: Point, heading: Vec) -> Crack? {
-  claim if result is some(crack) { crack.end < shape.edges.size }
+  claim if result is some(crack) { shape.is_parted_by(crack) }
 
   across = heading.perpendicular()
   side = if across.dot(center_of(shape) - to_vec(paws)) > 0.0 { -1.0 } else { 1.0 }
@@ -77,7 +77,8 @@ pub fn crack_along(shape: Outline, paws: Point, heading: Vec) -> Crack? {
 
   (first, second) = if behind.corner < ahead.corner { (behind, ahead) } else { (ahead, behind) }
   bends = first.bends.reversed() + [to_point(origin)] + second.bends
-  Crack { start: first.corner, end: second.corner, bends }
+  crack = Crack { start: first.corner, end: second.corner, bends }
+  if shape.is_parted_by(crack) { crack } else { none }
 }
 
 // Half of a crack, from beside her paws out to a corner.

@@ -1,3 +1,5 @@
+import random { Rng }
+import ./level { Level }
 import ./outline { area_per_square_unit }
 
 // It's 120 wide and 60 high, and its middle is at (60, 30).
@@ -51,6 +53,21 @@ fn is_untangled(shape: Outline) -> Bool {
   shape.edges.all(a => not shape.edges.any(b => do_cross(a, b)))
 }
 
+// Lands on `paws`, checks the crack and its pieces, and gives her piece and then the other.
+fn checked_pieces(shape: Outline, paws: Point, heading: Vec) -> (Outline, Outline) {
+  crack = crack_along(shape, paws, heading) else panic("there's no crack")
+  ends = [shape.edges[crack.start].from, shape.edges[crack.end].from]
+  for point in crack.bends + ends {
+    expect heading.cross(to_vec(point) - to_vec(paws)).abs() < 8.0
+  }
+
+  (hers, other) = shape.split_under(crack, paws)
+  expect hers.area > 0 and other.area > 0
+  expect is_untangled(hers) and is_untangled(other)
+  expect crack.bends.all(bend => shape.covers(bend))
+  (hers, other)
+}
+
 type Degrees = Int where 0 <= it < 360
 
 test "each foothold cracks along the leap, into two real pieces, however often it's done" (
@@ -60,20 +77,40 @@ test "each foothold cracks along the leap, into two real pieces, however often i
   for (corner, inward, degrees) in landings {
     rim = to_vec(shape.edges[Int(corner) % shape.edges.size].from)
     paws = foothold(shape, rim.mix(center_of(shape), F64(inward) / 255.0)) else continue
-    heading = direction(F64(degrees).to_radians())
-    crack = crack_along(shape, paws, heading) else panic("there's no crack")
-
-    ends = [shape.edges[crack.start].from, shape.edges[crack.end].from]
-    for point in crack.bends + ends {
-      expect heading.cross(to_vec(point) - to_vec(paws)).abs() < 8.0
-    }
-
-    (hers, other) = pieces(shape, to_vec(paws), heading)
-    expect hers.area > 0 and other.area > 0
-    expect is_untangled(hers) and is_untangled(other)
+    (hers, _) = checked_pieces(shape, paws, direction(F64(degrees).to_radians()))
     expect hers.area * 5 > shape.area * 2
     shape = hers
   }
+}
+
+test "so does each foothold on a river's own floes, until they're worn down to scraps" (
+  level: Level,
+  floe_number: u8,
+  seed: Int,
+) {
+  floes = level.start().ice.floes
+  var rng = random.new(seed), pile: List<Outline> = [floes[Int(floe_number) % floes.size].shape]
+  while pile.pop() is some(shape) {
+    paws = random_foothold(edit rng, shape) else {
+      // Ice with no room for her paws counts as water, so it had better be too small to bear her.
+      expect square_units(shape) < 6.0 * 400.0
+      continue
+    }
+
+    (hers, other) = checked_pieces(shape, paws, direction(rng.float() * tau))
+    pile.extend([hers, other])
+  }
+}
+
+// Half of the tries are at the very rim, where a crack is most likely to go wrong.
+fn random_foothold(edit rng: Rng, shape: Outline) -> Point? {
+  for _ in 0..10 {
+    rim = to_vec(shape.edges[rng.below(shape.edges.size)].from)
+    inward = if rng.below(2) == 0 { 0.0 } else { rng.float() }
+    if foothold(shape, rim.mix(center_of(shape), inward)) is some(paws) { return paws }
+  }
+
+  none
 }
 
 test "a crack that grazes a rough rim doesn't cut through it" {

@@ -62,7 +62,7 @@ pub fn Ice.footing_at(self, place: Vec) -> Footing? {
 // The crack from a leap that starts at `takeoff`, and lands on this footing `after` seconds from
 // now.
 pub fn Ice.crack_from(self, takeoff: Vec, footing: Footing, after: F64 = 0.0) -> Crack? {
-  claim if result is some(crack) { crack.end < @floes[footing.floe].shape.edges.size }
+  claim if result is some(crack) { @floes[footing.floe].shape.is_parted_by(crack) }
 
   floe = @floes[footing.floe]
   heading = try (@place_of(footing, after: after) - takeoff).normalize()
@@ -72,7 +72,7 @@ pub fn Ice.crack_from(self, takeoff: Vec, footing: Footing, after: F64 = 0.0) ->
 // Splits a floe. The piece under her paws keeps its index, and the other piece goes last.
 pub fn Ice.split(edit self, footing: Footing, crack: Crack) {
   proved require @is_under(footing)
-  require crack.end < @floes[footing.floe].shape.edges.size
+  proved require @floes[footing.floe].shape.is_parted_by(crack)
   spec before = old @floes
   claim @floes.size == before.size + 1 and @starting_area == old @starting_area
   claim @floes[footing.floe].shape.area + @floes[before.size].shape.area

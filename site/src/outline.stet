@@ -47,21 +47,25 @@ spec fn is_ring(edges: [Edge]) -> Bool {
 spec fn shoelace(edges: [Edge]) -> Int { edges.sum(edge => edge.sweep()) }
 
 pub type Outline { pub readonly edges: List<Edge>, pub readonly area: Int }
-  claim @area == shoelace(@edges)
+  claim @area == shoelace(@edges) and @area > 0
   claim is_ring(@edges)
 
 // The corners have to go clockwise on the screen, where y points down.
 pub fn Outline.new(corners: [Point]) -> Outline {
   require corners.size > 0
 
-  enclose(path(corners[0], corners[1..], corners[0]))
+  edges = path(corners[0], corners[1..], corners[0])
+  if swept_by(edges) <= 0 { panic("these corners don't go clockwise round any area") }
+  enclose(edges)
 }
 
 fn enclose(take edges: List<Edge>) -> Outline {
-  proved require is_ring(edges)
+  proved require is_ring(edges) and shoelace(edges) > 0
 
-  Outline { area: edges.sum(edge => edge.sweep()), edges }
+  Outline { area: swept_by(edges), edges }
 }
+
+fn swept_by(edges: [Edge]) -> Int { edges.sum(edge => edge.sweep()) }
 
 // A point is inside if a ray from it crosses the outline an odd number of times.
 pub fn Outline.covers(self, point: Point) -> Bool { crossings(@edges, point) % 2 == 1 }
@@ -81,9 +85,17 @@ fn retrace(edges: [Edge]) -> List<Edge> {
 // A crack runs from the outline's corner number `start` to its corner number `end`.
 pub data Crack { start: Size, end: Size, bends: List<Point> } where start < end
 
+// Whether this crack would leave some area on each side of it. No other crack can be used.
+pub fn Outline.is_parted_by(self, crack: Crack) -> Bool {
+  if crack.end >= @edges.size { return false }
+  there = path(@edges[crack.start].from, crack.bends, @edges[crack.end].from)
+  0 < swept_by(@edges[crack.start..crack.end]) - swept_by(there) < @area
+}
+
 pub fn Outline.split(self, crack: Crack) -> (Outline, Outline) {
-  require crack.end < @edges.size
+  proved require @is_parted_by(crack)
   claim result.0.area + result.1.area == @area
+  claim 0 < result.0.area < @area and 0 < result.1.area < @area
 
   // Whatever stood on the whole is now on one piece, and not on the other.
   claim every point: Point {
@@ -108,7 +120,7 @@ pub fn Outline.split(self, crack: Crack) -> (Outline, Outline) {
 
 // The same two pieces, with the one that covers `point` first.
 pub fn Outline.split_under(self, crack: Crack, point: Point) -> (Outline, Outline) {
-  require crack.end < @edges.size
+  proved require @is_parted_by(crack)
 
   (first, second) = @split(crack)
   if first.covers(point) { (first, second) } else { (second, first) }

@@ -26,3 +26,13 @@ test "a bent crack gives one piece what it takes from the other" {
   expect lower.covers(Point { x: 6, y: 4 }) and not upper.covers(Point { x: 6, y: 4 })
   expect upper.covers(Point { x: 9, y: 1 }) and not lower.covers(Point { x: 9, y: 1 })
 }
+
+test "a crack can't be used if it leaves a piece with no area, or with less than none" {
+  expect square().is_parted_by(Crack { start: 0, end: 1, bends: [Point { x: 5, y: 1 }] })
+
+  // These run along a side, outside that side, all round the other sides, and to no corner.
+  expect not square().is_parted_by(Crack { start: 0, end: 1, bends: [Point { x: 5, y: 0 }] })
+  expect not square().is_parted_by(Crack { start: 0, end: 1, bends: [Point { x: 5, y: -1 }] })
+  expect not square().is_parted_by(Crack { start: 0, end: 3, bends: [] })
+  expect not square().is_parted_by(Crack { start: 0, end: 4, bends: [] })
+}
