@@ -3,7 +3,7 @@ import ./drift { longest_step }
 import ./family { Cub, Family }
 import ./fox { Fox, Journey, Leap, Lookout, Perch }
 import ./fracture { to_vec }
-import ./ice { Footing, Ice, have_same_shapes }
+import ./ice { Footing, Ice, have_same_shapes, is_split_under }
 import ./plane { Vec, angle_of, direction, distance, step_toward, turn_between, vec }
 import ./river { Bank, River }
 

@@ -26,10 +26,32 @@ pub spec fn have_same_shapes(a: Ice, b: Ice) -> Bool {
     and every i, floe in a.floes { identical(floe.shape, b.floes[i].shape) }
 }
 
+// `after` is `before` with the floe under this footing in two pieces, and every other shape as it
+// was. Her paws are on the piece that keeps the index, and not on the new one.
+pub spec fn is_split_under(before: Ice, after: Ice, footing: Footing) -> Bool {
+  (whole, last) = (footing.floe, before.floes.size)
+  before.is_under(footing)
+    and after.floes.size == last + 1
+    and after.floes[whole].shape.area + after.floes[last].shape.area
+      == before.floes[whole].shape.area
+    and after.is_under(footing)
+    and not after.floes[last].shape.covers(footing.paws)
+    and every i, floe in before.floes { i == whole or identical(after.floes[i].shape, floe.shape) }
+}
+
 pub fn Ice.drift(edit self, river: River, time: F64, seconds: F64, steady: Int? = none) {
   claim have_same_shapes(self, old self) and @starting_area == old @starting_area
 
   drift(edit @floes, river, time, seconds, steady)
+}
+
+// The ice as `drift` would leave it. Claims use this to speak of the moment that she comes down.
+pub fn Ice.drifted(self, river: River, time: F64, seconds: F64, steady: Int?) -> Ice {
+  claim have_same_shapes(result, self)
+
+  var later = copy self
+  later.drift(river, time, seconds, steady: steady)
+  later
 }
 
 pub fn Ice.set_spin(edit self, floe: Size, spin: F64) {

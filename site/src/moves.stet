@@ -12,6 +12,10 @@ pub fn Game.advance(edit self, seconds: F64) {
   // Only a landing changes the shape of any ice.
   claim if old @fox is not :leaping(_) or @fox is :leaping(_) { have_same_shapes(@ice, old @ice) }
 
+  // Whatever becomes of her, the most that happens to the ice is that one floe splits in two.
+  claim have_same_shapes(@ice, old @ice)
+    or any footing: Footing { is_split_under(old @ice, @ice, footing) }
+
   // A leap keeps its course, and ends when its time is up.
   claim if seconds > 0.0 and old @fox is :leaping(leap) {
     if seconds < leap.duration - leap.elapsed {
@@ -28,6 +32,13 @@ pub fn Game.advance(edit self, seconds: F64) {
         and journey.bank == bank
         and identical(journey.place, leap.to)
         and have_same_shapes(@ice, old @ice)
+    }
+  }
+
+  // Any other leap ends as the rules of a landing say, on the ice as it lies at that moment.
+  claim if old @fox is :leaping(leap) and @fox is not :leaping(_) {
+    if leap.footing is not none or @river.bank_at(leap.to) is none {
+      @has_come_down(leap, @ice_at_end_of(leap, old @ice, seconds))
     }
   }
 
@@ -66,6 +77,28 @@ pub fn Game.advance(edit self, seconds: F64) {
 
 spec fn Game.can_stand_on(self, footing: Footing) -> Bool {
   @ice.is_under(footing) and @ice.floes[footing.floe].bears(@family.load())
+}
+
+// Where the ice has drifted to as she comes down, at the end of a step that began with `earlier`.
+spec fn Game.ice_at_end_of(self, leap: Leap, earlier: Ice, seconds: F64) -> Ice {
+  earlier.drifted(@river, @time, min(seconds, leap.duration - leap.elapsed), leap.footing?.floe)
+}
+
+// She hits the floe that she aimed for, or else any that has drifted under her. That one splits in
+// two, whether or not it then sinks her, and she rides just if her piece bears the load. If she
+// hits none, or finds no crack in it, she swims and every shape is left alone.
+spec fn Game.has_come_down(self, leap: Leap, before: Ice) -> Bool {
+  hit = if leap.footing is none { before.footing_at(leap.to) } else { leap.footing }
+  if hit is some(footing) and before.crack_from(leap.from, footing) is not none {
+    is_split_under(before, @ice, footing)
+      and if @can_stand_on(footing) {
+        @fox is :riding(perch) and perch.footing == footing
+      } else {
+        @fox is :swimming(_)
+      }
+  } else {
+    have_same_shapes(@ice, before) and @fox is :swimming(_)
+  }
 }
 
 fn Game.turning_speed(self) -> F64 {
@@ -130,6 +163,8 @@ fn Game.fly(edit self, leap: Leap, seconds: F64) {
 fn Game.land_on_ice(edit self, takeoff: Vec, footing: Footing) {
   proved require @fox is :leaping(leap) and (leap.footing else footing) == footing
   proved require @ice.is_under(footing)
+
+  claim have_same_shapes(@ice, old @ice) or is_split_under(old @ice, @ice, footing)
 
   // Once the ice has cracked, she stays dry exactly when the piece under her paws bears the load.
   claim if @ice.floes.size > old @ice.floes.size {
