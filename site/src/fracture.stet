@@ -95,8 +95,10 @@ fn run_to_rim(shape: Outline, origin: Vec, heading: Vec) -> Run? {
     tip = next
   }
 
+  // It ends ahead of where it began, or else on a scrap both halves could end at the same corner.
   wanted = to_vec(tip) + heading * (corner_spacing / 2.0)
-  Run { bends, corner: try nearest_corner(shape, tip, wanted) }
+  corner = try nearest_corner(shape, tip, wanted, it => heading.dot(it - origin) > 0.0)
+  Run { bends, corner }
 }
 
 // A crack strays a little from its line, though less so by her paws and close to the rim.
@@ -108,13 +110,20 @@ fn bend_at(shape: Outline, origin: Vec, heading: Vec, step: F64) -> Point {
 }
 
 // A corner that's hidden behind another part of the rim won't do, or the pieces would be tangled.
-fn nearest_corner(shape: Outline, seen_from: Point, wanted: Vec) -> Size? {
+fn nearest_corner(
+  shape: Outline,
+  seen_from: Point,
+  wanted: Vec,
+  is_ahead: fn(Vec) -> Bool,
+) -> Size? {
   claim if result is some(corner) { corner < shape.edges.size }
 
   var nearest: Size? = none, least = F64.infinity()
   for i, edge in shape.edges {
     gap = distance(to_vec(edge.from), wanted)
-    if gap < least and is_in_sight(shape, seen_from, edge.from) { (nearest, least) = (i, gap) }
+    if gap < least and is_ahead(to_vec(edge.from)) and is_in_sight(shape, seen_from, edge.from) {
+      (nearest, least) = (i, gap)
+    }
   }
 
   nearest

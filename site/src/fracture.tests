@@ -1,6 +1,6 @@
 import random { Rng }
 import ./level { Level }
-import ./outline { area_per_square_unit }
+import ./outline { Coordinate, area_per_square_unit }
 
 // It's 120 wide and 60 high, and its middle is at (60, 30).
 fn slab(roughness: F64 = 0.0) -> Outline {
@@ -118,4 +118,15 @@ test "a crack that grazes a rough rim doesn't cut through it" {
   (hers, other) =
     pieces(shape, vec(each(6.0, 30.0, 100.0), 1), direction(F64(each(-8..=8)) / 100.0))
   expect is_untangled(hers) and is_untangled(other) and other.area > 0
+}
+
+test "a scrap cracks even if one corner is the nearest to both ends of the crack" {
+  corners: [(Coordinate, Coordinate)] = [
+    (-558, -85), (-580, -3), (-566, 95), (-661, 80), (-692, 96), (-773, 43), (-772, 12),
+    (-696, -47), (-621, -106),
+  ]
+  scrap = Outline(corners.map(((x, y)) => Point { x, y }))
+  paws = Point { x: -644, y: 14 }
+  expect foothold(scrap, to_vec(paws)) == paws
+  _ = checked_pieces(scrap, paws, direction(1.21))
 }
