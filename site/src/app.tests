@@ -2,13 +2,9 @@ import test_tabs { BrowserTab, TestColor, css, open_blank_tab, wait }
 import ./forecast { forecast }
 import ./game { Game }
 import ./plane { vec }
-import ./twin { Twin, color_at, pass, pass_until, play_until, press, release, river }
+import ./twin { Twin, color_at, is_fur, is_green, pass, pass_until, play_until, press, release, river }
 
 with test_tabs
-
-fn is_fur(color: TestColor) -> Bool { color.r > 200 and 70 < color.g < 130 and color.b < 60 }
-
-fn is_green(color: TestColor) -> Bool { color.g > color.r + 40 and color.g > color.b }
 
 fn is_white(color: TestColor) -> Bool { color.r > 220 and color.g > 230 and color.b > 240 }
 

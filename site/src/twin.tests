@@ -17,10 +17,11 @@ pub fn Twin.new(
   width: Int = 820,
   height: Int = 772,
   has_touch: Bool = false,
+  pixel_ratio: F64 = 1.0,
 ) -> Twin {
   tab = open_blank_tab()
   if has_touch { tab.add_touch_screen() }
-  tab.resize(width, height)
+  tab.resize(width, height, pixel_ratio: pixel_ratio)
   tab.set_frame_rate(20)
   tab.visit("/")
   wait(50ms)
@@ -47,6 +48,10 @@ pub fn color_at(twin: Twin, place: Vec) -> TestColor {
   pixel = Camera(twin.window, twin.game.river).to_screen(place)
   twin.tab.color_at(river(), pixel.x, pixel.y)
 }
+
+pub fn is_fur(color: TestColor) -> Bool { color.r > 200 and 70 < color.g < 130 and color.b < 60 }
+
+pub fn is_green(color: TestColor) -> Bool { color.g > color.r + 40 and color.g > color.b }
 
 // Lets the autopilot play, by pressing Space on the page, until the condition is met.
 pub fn play_until(edit twin: Twin, is_done: fn(Game) -> Bool) {

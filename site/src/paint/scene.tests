@@ -1,0 +1,89 @@
+// These read the canvas back, and compare it with what the rules say is at each place.
+import math { tau }
+import test_tabs { TestColor }
+import ../floe { Floe }
+import ../fracture { to_point, to_vec }
+import ../outline { Outline }
+import ../plane { Vec, direction, distance, distance_to_segment }
+import ../river { Bank, half_length }
+import ../twin { Twin, color_at, is_fur, pass, play_until }
+
+with test_tabs
+
+type Screen = desktop | phone
+
+// No snow falls, so that no flake can lie on a pixel that's read.
+fn open_river(screen: Screen = :desktop) -> Twin {
+  twin = match screen {
+    :desktop => Twin(level: :alder_bend)
+    :phone => Twin(level: :alder_bend, width: 390, height: 700, pixel_ratio: 2.0)
+  }
+
+  twin.tab.set_reduced_motion(true)
+  twin
+}
+
+// The top of a white or a blue floe, or a bank. Water, dark ice and a floe's side are all darker.
+fn is_pale(color: TestColor) -> Bool { color.g > 190 and color.b > 215 }
+
+// This finds the ice in the way that her paws do, which shares nothing with how it's drawn.
+fn is_on(floe: Floe, shape: Outline, place: Vec) -> Bool {
+  shape.covers(to_point(floe.to_shape(place)))
+}
+
+fn is_on_firm_ice(game: Game, place: Vec) -> Bool {
+  game.ice.floes.any(floe => floe.bears(game.family.load()) and is_on(floe, floe.shape, place))
+}
+
+fn around(place: Vec, radius: F64) -> List<Vec> {
+  List.filled_by(8, i => place + direction(F64(i) * tau / 8.0) * radius)
+}
+
+// Nothing but ice or water is drawn here: not the rocks, a bank, the fox or her row of dots.
+fn is_uncluttered(game: Game, place: Vec) -> Bool {
+  far_dot = game.place() + direction(game.facing()) * 240.0
+  place.y.abs() < half_length - 20.0
+    and Bank.all.all(bank => game.river.inland(bank, place) < -4.0)
+    and distance(place, game.place()) > 52.0
+    and distance_to_segment(place, game.place(), far_dot) > 7.0
+}
+
+test "the ice is drawn where her paws would find it, after it has cracked, drifted and turned" {
+  set_time_limit(180s)
+  var twin = open_river(screen: each(Screen.all))
+  play_until(edit twin, game => game.leaps == 3 and game.fox is :riding(_))
+  pass(edit twin, 60)
+
+  // Each place is just inside or just outside some floe's rim.
+  var on_ice = 0, off_ice = 0
+  for floe in twin.game.ice.floes.filter(it => it.bears(twin.game.family.load())) {
+    for i in 0..floe.shape.edges.size by 9 {
+      rim = floe.to_river(to_vec(floe.shape.edges[i].from))
+      for step in [-4.0, 4.0] {
+        place = rim + (rim - floe.motion.position).normalize_or_zero() * step
+        is_ice = is_on_firm_ice(twin.game, place)
+        is_clear_cut = around(place, 3.0).all(it => is_on_firm_ice(twin.game, it) == is_ice)
+        if not is_clear_cut or not is_uncluttered(twin.game, place) { continue }
+        expect is_pale(color_at(twin, place)) == is_ice
+        if is_ice { on_ice += 1 } else { off_ice += 1 }
+      }
+    }
+  }
+
+  expect on_ice > 40 and off_ice > 40
+  expect is_fur(color_at(twin, twin.game.place()))
+}
+
+test "each bank is drawn from where a leap would count as landing on it" {
+  var twin = open_river(screen: each(Screen.all))
+  pass(edit twin, 1)
+  for bank in Bank.all {
+    for y in [-250.0, -170.0, -90.0, 90.0, 170.0, 250.0] {
+      for step in [-3.0, 3.0] {
+        place = vec(twin.game.river.shore(bank, y) + step, y)
+        if around(place, 3.0).any(it => is_on_firm_ice(twin.game, it)) { continue }
+        expect is_pale(color_at(twin, place)) == (twin.game.river.bank_at(place) == bank)
+      }
+    }
+  }
+}
