@@ -2,11 +2,12 @@
 import math { tau }
 import test_tabs { TestColor }
 import ../floe { Floe }
+import ../forecast { Split }
 import ../fracture { to_point, to_vec }
 import ../outline { Outline }
 import ../plane { Vec, direction, distance, distance_to_segment }
 import ../river { Bank, half_length }
-import ../twin { Twin, color_at, is_fur, pass, play_until }
+import ../twin { Twin, color_at, is_fur, is_green, pass, pass_until, play_until, press, release }
 
 with test_tabs
 
@@ -86,4 +87,85 @@ test "each bank is drawn from where a leap would count as landing on it" {
       }
     }
   }
+}
+
+fn outlook(game: Game) -> Forecast { forecast(game) else panic("she isn't aiming") }
+
+fn is_amber(color: TestColor) -> Bool { color.r > 230 and 160 < color.g < 210 and color.b < 130 }
+
+fn is_white(color: TestColor) -> Bool { min(color.r, min(color.g, color.b)) > 240 }
+
+// She's aiming a middling leap at open water, well off both of the river's axes.
+fn is_aimed_aslant(game: Game) -> Bool {
+  it = forecast(game) else return false
+  way = it.mark - game.place()
+  it.landing is :water and 110.0 < way.length() < 180.0 and min(way.x.abs(), way.y.abs()) > 45.0
+}
+
+test "she and her dots point the way that she'd leap, and they're lit as far as she'd go" {
+  set_time_limit(180s)
+  var twin = open_river(screen: :phone)
+  if each(false, true) { play_until(edit twin, game => game.fox is :riding(_)) }
+  press(edit twin)
+  pass_until(edit twin, is_aimed_aslant)
+
+  (start, mark) = (twin.game.place(), outlook(twin.game).mark)
+  (way, reach) = ((mark - start).normalize_or_zero(), distance(start, mark))
+  for dot in 3..=15 {
+    along = 16.0 * F64(dot)
+    if (along - reach).abs() < 15.0 { continue }
+    color = color_at(twin, start + way * along)
+    expect if along < reach { is_amber(color) } else { is_white(color) }
+  }
+
+  // Her brush is behind her, and reaches further than her nose does.
+  expect is_fur(color_at(twin, start - way * 27.0))
+  expect not is_fur(color_at(twin, start + way * 31.0))
+}
+
+fn is_red(color: TestColor) -> Bool { color.r > color.g + 20 and color.r > 160 }
+
+// Places well inside this piece, and clear of the mark and of the tag that's above it.
+fn bare_places(game: Game, split: Split, piece: Outline) -> List<Vec> {
+  (floe, mark) = (game.ice.floes[split.footing.floe], outlook(game).mark)
+  [18.0, 28.0, 45.0].flat_map(radius => around(mark, radius)).filter(place => {
+    around(place, 4.0).all(it => is_on(floe, piece, it))
+      and is_uncluttered(game, place)
+      and not (-62.0 < place.y - mark.y < -26.0)
+  })
+}
+
+// The whole floe would bear her, so it's only her piece that decides. Each piece has a bare place.
+fn is_aimed_at_ice(game: Game, is_safe: Bool) -> Bool {
+  it = forecast(game) else return false
+  :ice(split) = it.landing else return false
+  it.is_safe == is_safe
+    and game.ice.floes[split.footing.floe].bears(game.family.load())
+    and [split.kept, split.shed].all(piece => bare_places(game, split, piece).size >= 2)
+}
+
+test "her piece, the mark and the tag are green if she'd stay dry, and red if she'd sink" {
+  set_time_limit(180s)
+  is_safe = each(true, false)
+  var twin = open_river()
+  play_until(edit twin, game => game.family.carried() is not none and game.can_leap())
+  press(edit twin)
+  pass_until(edit twin, game => is_aimed_at_ice(game, is_safe))
+
+  Forecast { mark, landing, .. } = outlook(twin.game)
+  :ice(split) = landing else panic("she isn't aiming at ice")
+  tag = mark - vec(0, 52)
+  for place in bare_places(twin.game, split, split.kept) + [mark + vec(7, 0), tag] {
+    color = color_at(twin, place)
+    expect is_green(color) == is_safe and is_red(color) == not is_safe
+  }
+
+  for place in bare_places(twin.game, split, split.shed) {
+    color = color_at(twin, place)
+    expect is_pale(color) and not is_green(color) and not is_red(color)
+  }
+
+  release(edit twin)
+  pass_until(edit twin, game => game.fox is not :leaping(_))
+  expect twin.tab.is_visible("That piece couldn’t bear 10 kg. She swims back.") == not is_safe
 }
