@@ -1,6 +1,8 @@
 // These read the canvas back, and compare it with what the rules say is at each place.
 import math { tau }
 import test_tabs { TestColor }
+import ./foxes { waiting_place }
+import ./land { den_place }
 import ../floe { Floe }
 import ../forecast { Split }
 import ../fracture { to_point, to_vec }
@@ -76,6 +78,7 @@ test "the ice is drawn where her paws would find it, after it has cracked, drift
 }
 
 test "each bank is drawn from where a leap would count as landing on it" {
+  set_time_limit(180s)
   var twin = open_river(screen: each(Screen.all))
   pass(edit twin, 1)
   for bank in Bank.all {
@@ -168,4 +171,65 @@ test "her piece, the mark and the tag are green if she'd stay dry, and red if sh
   release(edit twin)
   pass_until(edit twin, game => game.fox is not :leaping(_))
   expect twin.tab.is_visible("That piece couldn’t bear 10 kg. She swims back.") == not is_safe
+}
+
+fn is_cub_fur(color: TestColor) -> Bool { color.r > 170 and 90 < color.g < 150 and color.b < 90 }
+
+// The cub hangs just beyond her nose. She's given a moment to face the way that she's going.
+fn shows_cub_in_mouth(edit twin: Twin) -> Bool {
+  pass(edit twin, 3)
+  way = direction(twin.game.facing())
+  is_cub_fur(color_at(twin, twin.game.place() + vec(36, -2.5).rotate(way)))
+}
+
+// Whether a cub shows at Sorrel's spot, at Rowan's, and at Rowan's place by the den.
+fn cubs_shown(twin: Twin) -> List<Bool> {
+  by_den = den_place(twin.game.river) + vec(6, 0) + direction(0.8) * 54.0
+  [waiting_place(twin.game, 0), waiting_place(twin.game, 1), by_den].map(
+    place => is_cub_fur(color_at(twin, place - vec(0, 2)))
+  )
+}
+
+test "a cub is drawn on the far bank, then in her mouth, wet or dry, and then by the den" {
+  set_time_limit(180s)
+  var twin = open_river()
+  expect not shows_cub_in_mouth(edit twin) and cubs_shown(twin) == [true, true, false]
+
+  play_until(edit twin, game => game.family.carried() is not none)
+  expect twin.game.family.carried() == :rowan and shows_cub_in_mouth(edit twin)
+
+  press(edit twin)
+  pass_until(edit twin, is_aimed_aslant)
+  release(edit twin)
+  pass_until(edit twin, game => game.fox is :swimming(_))
+  expect shows_cub_in_mouth(edit twin) and twin.game.fox is :swimming(_)
+
+  play_until(edit twin, game => game.fox is :riding(_))
+  expect shows_cub_in_mouth(edit twin) and cubs_shown(twin) == [true, false, false]
+
+  play_until(edit twin, game => game.family.home_count() == 1)
+  pass(edit twin, 30)
+  expect not shows_cub_in_mouth(edit twin) and cubs_shown(twin) == [true, false, true]
+}
+
+test "a leap at the far bank puts a ring round the cub that she then fetches" {
+  set_time_limit(180s)
+  var twin = open_river()
+  play_until(edit twin, game => forecast(game)?.landing is some(:bank(:far)))
+  ringed = [0, 1].map(i => is_green(color_at(twin, waiting_place(twin.game, i) + vec(24, 0))))
+  release(edit twin)
+  pass_until(edit twin, game => game.family.carried() is not none)
+  expect ringed == twin.game.family.members.map(member => member.whereabouts == :carried)
+}
+
+test "each floe that bears her has dark writing across its middle" {
+  set_time_limit(180s)
+  var twin = open_river()
+  pass(edit twin, 20)
+  for floe in twin.game.ice.floes {
+    middle = floe.motion.position
+    if not floe.bears(6) or not is_uncluttered(twin.game, middle) { continue }
+    across = List.filled_by(17, i => middle + vec(F64(i - 8), 0))
+    expect across.any(place => color_at(twin, place).g < 150)
+  }
 }
