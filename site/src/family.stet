@@ -39,6 +39,14 @@ pub fn Family.load(self) -> Int {
 
 // The most that some floe will have to bear before every cub is home.
 pub fn Family.heaviest_load_to_come(self) -> Int {
+  claim every member in @members {
+    member.whereabouts == :home or result >= fox_kilos + member.cub.kilos
+  }
+
+  claim @is_all_home() or any member in @members {
+    member.whereabouts != :home and result == fox_kilos + member.cub.kilos
+  }
+
   away = @members.filter(member => member.whereabouts != :home)
   fox_kilos + (away.map(member => member.cub.kilos).max() else 0)
 }

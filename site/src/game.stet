@@ -112,6 +112,18 @@ pub fn Game.ending(self) -> Ending? {
     every floe in @ice.floes { not floe.bears(@family.heaviest_load_to_come()) }
   }
 
+  // It never ends while she's under way. Once she's at rest, it ends whenever it has a reason to,
+  // and bringing the last cub home wins it whatever else has happened.
+  claim if @fox is :watching(_) {
+    (result == :all_home) == @family.members.all(member => member.whereabouts == :home)
+      and if result is none {
+        @swims < max_swims
+          and any floe in @ice.floes { floe.bears(@family.heaviest_load_to_come()) }
+      }
+  } else {
+    result is none
+  }
+
   if @fox is not :watching(_) { return none }
   if @family.is_all_home() { return :all_home }
   if @swims >= max_swims { return :too_cold }
@@ -122,7 +134,11 @@ pub fn Game.ending(self) -> Ending? {
 pub fn Game.can_leap(self) -> Bool { @fox is :watching(_) | :riding(_) and @ending() is none }
 
 // The events since this was last called.
-pub fn Game.take_events(edit self) -> List<Event> { replace(edit @events, []) }
+pub fn Game.take_events(edit self) -> List<Event> {
+  claim identical(self, Game { ..old self, events: [] })
+
+  replace(edit @events, [])
+}
 
 // The button goes down. It does nothing if she's busy, or is already gathering.
 pub fn Game.gather(edit self) {

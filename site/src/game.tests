@@ -185,3 +185,22 @@ pub fn won_after(leaps: Int, swims: Int) -> Game {
   _ = game.family.put_down()
   Game { ..game, leaps, swims }
 }
+
+test "the heaviest cub counts whether it's waiting or being carried" {
+  var game = game_with([slab(60, 60, vec(0, 0))], litter: [:rowan, :pip])
+  expect game.ending() == :too_little_ice
+  _ = game.family.pick_up(0)
+  expect game.ending() == :too_little_ice
+  _ = game.family.put_down()
+  expect game.ending() is none
+}
+
+test "on a bank, a tap sends her gaze back the way that it came" {
+  var game = game_with([spare_floe()])
+  game.pass(0.5)
+  expect game.facing() > 0.4
+  game.gather()
+  game.release()
+  game.pass(0.5)
+  expect game.facing().abs() < 1e-9
+}

@@ -53,6 +53,18 @@ pub fn Game.advance(edit self, seconds: F64) {
       and old @fox is :trotting(journey)
       and journey.bank == :home)
 
+  // No cub is picked up or dropped on the river.
+  claim old @fox is :trotting(_) or identical(@family, old @family)
+
+  // Each fall counts as one swim, and she swims for the bank that this crossing began from.
+  claim if old @fox is not :swimming(_) and @fox is :swimming(journey) {
+    @swims == old @swims + 1 and (journey.bank == :home) == (@family.carried() is none)
+  } else {
+    @swims == old @swims
+  }
+
+  claim @leaps == old @leaps
+
   // Until she leaps, she stays on the same piece, however it's jostled.
   claim if old @fox is :riding(before) {
     @fox is :riding(after) and after.footing.floe == before.footing.floe
