@@ -2,7 +2,9 @@ import test_tabs { BrowserTab, TestColor, css, open_blank_tab, wait }
 import ./forecast { forecast }
 import ./game { Game }
 import ./plane { vec }
-import ./twin { Twin, color_at, is_fur, is_green, pass, pass_until, play_until, press, release, river }
+import ./twin {
+  Twin, color_at, is_fur, is_green, pass, pass_until, play_until, press, release, river,
+}
 
 with test_tabs
 
@@ -96,6 +98,45 @@ test "three swims end the game with no stars, and it can be tried again" {
   expect tab.is_visible("Too cold to go on") and tab.stored(:local, "records") is none
   tab.click("Try again")
   expect figures(tab) == ["6 kg", "0 / 8", "3 of 3", "Pip is waiting"]
+}
+
+test "a win with a swim saves two stars, for the river that was played" {
+  set_time_limit(180s)
+  var twin = Twin(level: :alder_bend, width: 480, height: 400)
+  press(edit twin)
+  pass_until(edit twin, is_aimed_at_water)
+  release(edit twin)
+  play_until(edit twin, game => game.family.home_count() == 1)
+  play_until(edit twin, game => game.ending() is not none)
+  expect twin.game.ending() == :all_home and twin.game.swims == 1 and twin.game.leaps <= 17
+
+  wait(1.3s)
+  expect twin.tab.texts(css(".feats li:not(.earned)")) == ["Missed: Dry paws"]
+  twin.tab.reload()
+  expect (stars(twin.tab, 1), stars(twin.tab, 2)) == ("0 of 3 stars", "2 of 3 stars")
+}
+
+test "the autopilot behind the title earns the player no stars" {
+  set_time_limit(180s)
+  tab = open_blank_tab()
+  tab.resize(480, 400)
+  tab.set_frame_rate(20)
+  tab.visit("/")
+
+  // It wins after about 22 seconds.
+  wait(30s)
+  expect stars(tab, 1) == "0 of 3 stars" and tab.stored(:local, "records") is none
+}
+
+test "a long gap between frames counts as a short one" {
+  var twin = Twin()
+  press(edit twin)
+  pass(edit twin, 12)
+  release(edit twin)
+  twin.tab.set_frame_rate(2)
+  wait(10s)
+  for _ in 0..20 { twin.game.advance(0.05) }
+  expect twin.game.fox is :riding(_) and is_fur(color_at(twin, twin.game.place()))
 }
 
 test "a jump that's interrupted never happens, and the next one works" {

@@ -17,11 +17,12 @@ pub fn has_achieved(game: Game, level: Level, feat: Feat) -> Bool {
 }
 
 pub fn stars_for(game: Game, level: Level) -> Stars {
-  claim result == if game.ending() == :all_home {
-    1 + Int(game.swims == 0) + Int(game.leaps <= level.par)
-  } else {
-    0
-  }
+  claim result
+    == if game.ending() == :all_home {
+      1 + Int(game.swims == 0) + Int(game.leaps <= level.par)
+    } else {
+      0
+    }
 
   Feat.all.count(feat => has_achieved(game, level, feat))
 }
