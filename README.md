@@ -22,26 +22,43 @@ There are six rivers. Each gives a star for bringing every cub home, one for doi
 
 ## The rules
 
-A floe's outline has whole-number corners, so its area is exact, and so is the answer to whether her paws are on it. That same outline is what's drawn.
+A floe's outline has whole-number corners, so its area is exact, and so is the answer to whether her paws are on it. The proofs are about those outlines and the rules of play. None is about what's drawn.
 
 **Proved**
 
-- A split makes exactly two closed outlines, whose areas add up to the original's. It leaves every other floe alone, so the river always has the area of ice that it began with.
+- A split makes exactly two closed outlines, whose areas add up to the original's. Each has some area, so each is smaller than the whole. A split leaves every other floe alone, so the river always has the area of ice that it began with.
 - Any point of the original is on just one of the two pieces. She's left on the piece that her paws are on.
 - Whenever she rides a floe, her paws are on it, and it's large enough for her and any cub that she carries. After a crack, she stays dry exactly when her piece is that large.
 - She stays on that piece until she leaps, however it's jostled. She can't get onto ice without making one more piece, and no ice changes shape except at the end of a leap.
-- She carries one cub at most. The number of cubs that are home never falls, and only rises as she trots along the home bank.
-- A game is only called won if every cub is home, and recording a game never takes away a star.
+- Letting go makes the leap that was planned. A leap at a bank ends on that spot of the bank, even if a floe is touching it, and cracks nothing.
+- A leap that ends in open water is a swim, and leaves every shape alone. A landing in which a crack is found splits just the floe that she hit, in two, whether she then rides it or sinks.
+- A forecast of ice is called safe exactly when the piece under her paws would bear her and any cub. A forecast of water never is, and a bank is only forecast for a leap that ends there.
+- She carries one cub at most, and keeps hold of it on the river. Each fall counts as one swim.
+- The number of cubs that are home never falls, and only rises as she trots along the home bank.
+- A game only ends when she's at rest on a bank. There it's won exactly when every cub is home. Otherwise it's lost exactly when she has had three swims, or no floe could bear her with the heaviest cub that's still away.
+- Only a win earns stars: one, another for no swims, and another for keeping to par. Recording a game never takes away a star.
+- A frame that takes no time changes nothing in the game.
+
+**Checked as it runs**
+
+- Both pieces have some area because each crack is checked before it's used. If none is found, or it fails that check, she falls in and the floe stays whole, and the forecast shows water. That this never happens is only tested.
+- An outline that a river starts with has to have some area, or the page panics. A test starts all six rivers.
 
 **Only tested**
 
-- A crack follows the line of the jump to within 8 units, where she's about 70 long. Wherever she has a foothold a crack is found, and both pieces have some area and don't cross themselves.
-- That she turns, leaps, swims and fetches cubs when she should. The proofs mostly say what can't happen.
-- Which floe she comes down on, and the mapping between a floe's outline and its place on the river.
-- A leap at ice or at a bank turns out just as it was forecast.
+The proofs take these on trust.
+
+- That the formulas for an outline's area, and for whether a point is on it, are the right ones.
+- A crack follows the line of the jump to within 8 units, where she's about 70 long. Wherever she has a foothold a crack is found, it stays on the floe, and neither piece crosses itself. The tests wear the rivers' own floes down to scraps.
+- The spot that she's aiming at, whether it's on a bank, and which floe has a foothold there. Also the mapping between a floe's outline and its place on the river.
+- A leap at ice makes the very pieces that were forecast, at steady and at uneven frame rates, and neither jumps as it breaks off.
+- That she turns, swims back to where the crossing began, and fetches the nearest cub.
 - The current and the jostling, which keep the ice in the pool.
 - An autopilot can win each river without a swim and within par.
-- The page: its figures, the colors of the ice and of the aim, saved stars, and jumps that are interrupted. The numbers on the canvas are tested as text, before they're drawn. Nothing checks how the sounds sound.
+- What's drawn, by reading pixels back. White and blue ice, and the banks, are within a few units of where the rules have them, on a desktop and on a phone. She and her dots point the way that she'd leap, her piece and the mark are green or red as she'd stay dry or sink, and each cub is drawn where it is. Dark ice is only tested for its color, and the numbers on the canvas as text, before they're drawn.
+- The page's figures, its saved stars, and jumps that are interrupted. Its tests play a twin game beside it, and the two still agree after two minutes on the last river.
+
+Nothing checks the scenery, or how the sounds sound.
 
 **Where the brief was silent**
 
