@@ -204,3 +204,21 @@ test "on a bank, a tap sends her gaze back the way that it came" {
   game.pass(0.5)
   expect game.facing().abs() < 1e-9
 }
+
+test "she goes round the bay to a cub at the other end of the bank, and not over the water" {
+  var game = game_with([slab(100, 100, vec(0, 150))], litter: Cub.all)
+  for index in 1..5 {
+    _ = game.family.pick_up(index)
+    _ = game.family.put_down()
+  }
+
+  game.leap_to(vec(0, 120))
+  game.leap_to(vec(pond.shore(:far, 200.0) + 5.0, 200))
+  expect game.fox is :trotting(_)
+  while game.fox is :trotting(_) {
+    expect pond.bank_at(game.place()) == :far
+    game.advance(0.01)
+  }
+
+  expect game.family.carried() == :pip
+}
