@@ -1,4 +1,5 @@
 import ./floe { Floe, slab }
+import ./level { Level }
 
 // The water is still, and about 300 wide, so a floe in the middle is one leap from either bank.
 const pond = River { half_width: 150.0, current: :wheel, speed: 0.0 }
@@ -221,4 +222,46 @@ test "she goes round the bay to a cub at the other end of the bank, and not over
   }
 
   expect game.family.carried() == :pip
+}
+
+// These cover all that a leap can reach: the pool, the water past the rocks, and far up each bank.
+type Downstream = Int where -560 <= it <= 560
+type Inland = Int where -240 <= it <= 240
+type FrameMillis = Int where 4 <= it <= 50
+
+test "wherever she comes down, she trots only on land and swims only in water, and soon arrives" (
+  level: Level,
+  bank: Bank,
+  y: Downstream,
+  inland: Inland,
+  cub: u8,
+  is_carrying: Bool,
+  frame: FrameMillis,
+) {
+  river = level.start().river
+  var game = Game(river, Ice([]), Cub.all)
+  last_cub = Int(cub) % 5
+  for index in 0..5 {
+    if index == last_cub { continue }
+    _ = game.family.pick_up(index)
+    _ = game.family.put_down()
+  }
+
+  if is_carrying { _ = game.family.pick_up(last_cub) }
+  to = vec(river.shore(bank, F64(y)) + bank.side * F64(inland), F64(y))
+  game.fox = :leaping(Leap { from: vec(0, 0), to, footing: none, duration: 0.3 })
+  ends_on = river.bank_at(to) else if is_carrying { Bank.far } else { Bank.home }
+
+  while game.fox is not :watching(_) {
+    game.advance(F64(frame) / 1000.0)
+    expect game.time < 8.0
+    match game.fox {
+      :leaping(_) => {}
+      :swimming(_) => expect river.bank_at(game.place()) is none
+      else => expect river.bank_at(game.place()) == ends_on
+    }
+  }
+
+  expect game.place()
+    == if ends_on == :far { game.cub_place(last_cub) } else { river.lookout(:home, 0.0) }
 }
