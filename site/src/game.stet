@@ -66,7 +66,9 @@ pub fn Game.place(self) -> Vec {
 pub fn Game.facing(self) -> F64 {
   match @fox {
     :watching(lookout) => lookout.facing()
-    :trotting(journey) | :swimming(journey) => angle_of(journey.goal - journey.place)
+    :trotting(Journey { bank, place, goal }) =>
+      angle_of(@river.step_along(bank, place, goal, 1.0) - place)
+    :swimming(journey) => angle_of(journey.goal - journey.place)
     :riding(perch) => @ice.floes[perch.footing.floe].motion.angle + perch.outward
     :leaping(leap) => angle_of(leap.to - leap.from)
   }

@@ -218,7 +218,9 @@ test "she goes round the bay to a cub at the other end of the bank, and not over
   expect game.fox is :trotting(_)
   while game.fox is :trotting(_) {
     expect pond.bank_at(game.place()) == :far
+    (place, facing) = (game.place(), game.facing())
     game.advance(0.01)
+    expect turn_between(facing, angle_of(game.place() - place)).abs() < 0.05
   }
 
   expect game.family.carried() == :pip

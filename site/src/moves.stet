@@ -127,7 +127,7 @@ fn Game.ride(edit self, perch: Perch, seconds: F64) {
 }
 
 fn Game.trot(edit self, journey: Journey, seconds: F64) {
-  place = step_toward(journey.place, journey.goal, fox.trotting_speed * seconds)
+  place = @river.step_along(journey.bank, journey.place, journey.goal, fox.trotting_speed * seconds)
   if place != journey.goal {
     @fox = :trotting(Journey { ..journey, place })
     return

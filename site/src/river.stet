@@ -1,7 +1,7 @@
 // The pool that the fox has to cross. Its middle is at (0, 0), with her den to the left and her
 // cubs to the right. A line of rocks at each end keeps the ice in, so no new ice ever arrives.
 import math { pi }
-import ./plane { Vec, vec }
+import ./plane { Vec, distance, vec }
 
 // From the middle of the pool to the rocks at either end.
 pub const half_length = 320.0
@@ -36,6 +36,17 @@ pub fn River.inland(self, bank: Bank, place: Vec) -> F64 {
 
 pub fn River.bank_at(self, place: Vec) -> Bank? {
   Bank.all.first_where(bank => @inland(bank, place) >= 0.0)
+}
+
+// A step from one place on a bank toward another. A straight line could cut across a bay, so this
+// follows the shore, and is never nearer to the water than both places are.
+pub fn River.step_along(self, bank: Bank, from: Vec, goal: Vec, step: F64) -> Vec {
+  gap = distance(from, goal)
+  if gap <= step { return goal }
+
+  // Here x is the distance inland, which makes the shore straight.
+  next = vec(@inland(bank, from), from.y).mix(vec(@inland(bank, goal), goal.y), step / gap)
+  vec(@shore(bank, next.y) + bank.side * next.x, next.y)
 }
 
 // The water's velocity. A second pattern swells and fades, so that no floe keeps to one orbit.
