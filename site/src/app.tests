@@ -289,3 +289,8 @@ test "saved stars that can't be read count as none, and the scoreboard fits a sm
   tab.click(css("#river-6"))
   expect not tab.overflows_horizontally(css(".scoreboard"))
 }
+
+test "the Pause button is on the screen of a phone that's 320 pixels wide" {
+  pause = Twin(level: :last_ice, width: 320, height: 568).tab.bounding_box("Pause")
+  expect pause.x + pause.width <= 320.0
+}
