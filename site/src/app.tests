@@ -294,3 +294,27 @@ test "the Pause button is on the screen of a phone that's 320 pixels wide" {
   pause = Twin(level: :last_ice, width: 320, height: 568).tab.bounding_box("Pause")
   expect pause.x + pause.width <= 320.0
 }
+
+test "the whole scoreboard shows at every width, with five cubs and long figures" {
+  set_time_limit(180s)
+  var twin = Twin(level: :last_ice, width: 320, height: 400)
+
+  // After this wait, the autopilot goes for a heavy cub early.
+  pass(edit twin, 10)
+  play_until(edit twin, game => game.leaps >= 10 and game.family.load() >= 10)
+  tab = twin.tab
+  tab.set_frame_rate(1)
+
+  // The layout changes at 760 and at 1050, and has the least room from just there.
+  for width in [320, 330, 344, 360, 375, 390, 412, 568, 759, 760, 1049, 1050] {
+    tab.resize(width, 400)
+    bar = tab.bounding_box(css(".scoreboard"))
+    parts = tab.bounding_boxes(css(".cubs li, .scoreboard dl > div, .tools button"))
+    expect parts.size == 10
+    for i, part in parts {
+      expect 0.0 <= part.x and part.x + part.width <= F64(width)
+      expect 0.0 <= part.y and part.y + part.height <= bar.height
+      expect not parts[..i].any(other => other.overlaps(part))
+    }
+  }
+}
