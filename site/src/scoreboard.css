@@ -77,9 +77,10 @@ dd small { color: var(--mist); font-weight: 400 }
 @media (width < 760px) {
   .scoreboard { gap: 8px; padding: 0 4px 0 8px }
   h1 { position: absolute; clip-path: inset(50%) }
-  .cubs { gap: 2px }
+  /* The cubs take a second row before they'd push the buttons off the screen. */
+  .cubs { flex-wrap: wrap; gap: 2px }
   .cubs li { padding: 4px; font-size: 0.75rem }
-  dl { gap: 10px }
+  dl { gap: 8px }
   dt { font-size: 0.58rem }
   dd, .advice { font-size: 0.85rem }
 }
