@@ -318,3 +318,13 @@ test "the whole scoreboard shows at every width, with five cubs and long figures
     }
   }
 }
+
+test "a game stays paused when Escape is held down" {
+  tab = Twin(width: 480, height: 400).tab
+  tab.key_down("escape")
+  wait(500ms)
+  tab.key_repeat("escape")
+  tab.key_up("escape")
+  wait(500ms)
+  expect tab.is_visible("Paused")
+}
