@@ -328,3 +328,30 @@ test "a game stays paused when Escape is held down" {
   wait(500ms)
   expect tab.is_visible("Paused")
 }
+
+test "a key that's held down does no more than its first press did" {
+  tab = Twin(width: 480, height: 400).tab
+  (key, control) = each(
+    ("escape", "Pause"),
+    ("enter", "Pause"),
+    ("enter", "Mute"),
+    ("m", "Pause"),
+    ("escape", "Carry on"),
+    ("enter", "Carry on"),
+    ("enter", "All rivers"),
+    ("m", "Carry on"),
+  )
+  if control is "Carry on" | "All rivers" { tab.click("Pause") }
+  tab.focus(control)
+  before = tab.screen()
+  tab.key_down(key)
+  wait(500ms)
+  after_press = tab.screen()
+  expect after_press != before
+
+  for _ in 0..2 {
+    tab.key_repeat(key)
+    wait(300ms)
+    expect tab.screen() == after_press
+  }
+}
