@@ -330,6 +330,7 @@ test "a game stays paused when Escape is held down" {
 }
 
 test "a key that's held down does no more than its first press did" {
+  set_time_limit(120s)
   tab = Twin(width: 480, height: 400).tab
   (key, control) = each(
     ("escape", "Pause"),

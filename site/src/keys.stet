@@ -15,11 +15,13 @@ var listener = shortcuts.Listener()
 
 // A keydown never leaves a dialog, so the dialogs call this too.
 pub fn key_down(event: KeyEvent) {
-  if event.code == "Space" {
-    // Space may still be held from a jump as a dialog opens, and that mustn't press a button.
-    if event.repeat or session.phase == :playing { event.prevent_default() }
-    if not event.repeat { session.press(:space) }
-  } else if not event.repeat and @listener.press(event, available()) is some(shortcut) {
+  if event.repeat {
+    // A key may still be held as the screen changes. It mustn't press a button or close a dialog.
+    if event.code == "Space" or event.key is "Enter" | "Escape" { event.prevent_default() }
+  } else if event.code == "Space" {
+    if session.phase == :playing { event.prevent_default() }
+    session.press(:space)
+  } else if @listener.press(event, available()) is some(shortcut) {
     match shortcut {
       :pause => session.pause()
       :start_over => session.play(session.level)
