@@ -356,3 +356,13 @@ test "a key that's held down does no more than its first press did" {
     expect tab.screen() == after_press
   }
 }
+
+test "a palm that brushes the screen doesn't call off a jump that Space is gathering" {
+  tab = Twin(width: 480, height: 400, has_touch: true).tab
+  tab.key_down("space")
+  wait(600ms)
+  tab.finger_down(river(), 100, 300)
+  tab.cancel_touch()
+  tab.key_up("space")
+  expect figures(tab)[1] == "1 / 8"
+}
