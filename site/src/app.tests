@@ -366,3 +366,42 @@ test "a palm that brushes the screen doesn't call off a jump that Space is gathe
   tab.key_up("space")
   expect figures(tab)[1] == "1 / 8"
 }
+
+// A palm is a touch that the browser cancels.
+type Control = space | mouse | finger | palm
+
+fn put_down(tab: BrowserTab, control: Control) {
+  match control {
+    :space => tab.key_down("space")
+    :mouse => {
+      tab.point_at(river(), 200, 200)
+      tab.pointer_down()
+    }
+    :finger | :palm => tab.finger_down(river(), 100, 300)
+  }
+}
+
+fn let_go(tab: BrowserTab, control: Control) {
+  match control {
+    :space => tab.key_up("space")
+    :mouse => tab.pointer_up()
+    :finger => tab.finger_up()
+    :palm => tab.cancel_touch()
+  }
+}
+
+test "a jump is ended by whatever began it, and by nothing else that comes and goes" {
+  set_time_limit(120s)
+  (holder, other) = (each(Control.all), each(Control.all))
+
+  // A test can only cancel every touch at once, so two fingers have a test of their own.
+  if holder == other or (holder is :finger | :palm and other is :finger | :palm) { return }
+  tab = Twin(width: 480, height: 400, has_touch: true).tab
+  put_down(tab, holder)
+  wait(600ms)
+  put_down(tab, other)
+  let_go(tab, other)
+  expect figures(tab)[1] == "0 / 8"
+  let_go(tab, holder)
+  expect figures(tab)[1] == if holder == :palm { "0 / 8" } else { "1 / 8" }
+}
