@@ -41,7 +41,7 @@ view River() {
     // Listening for moves keeps the pointer with the canvas, even if it's let go outside.
     on.pointermove={}
     on.pointerup={session.release(:pointer(event.id))}
-    on.pointercancel={session.call_off()}
+    on.pointercancel={session.cancel(:pointer(event.id))}
     on.contextmenu.prevent={}
   ></canvas>
 }

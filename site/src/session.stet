@@ -97,8 +97,13 @@ pub fn release(button: Button) {
   @game.release()
 }
 
+// The browser has taken this button away, as it does with a palm on the screen.
+pub fn cancel(button: Button) {
+  if @held_button == button { call_off() }
+}
+
 // Forgets the hold, without leaping.
-pub fn call_off() {
+fn call_off() {
   @held_button = none
   @game.relax()
 }
