@@ -26,6 +26,15 @@ pub type Fox =
   | leaping(Leap)
   | swimming(Journey)
 
+// The bank that she's on, or that she's swimming for.
+pub spec fn Fox.bank(self) -> Bank? {
+  match self {
+    :watching(lookout) => lookout.bank
+    :trotting(journey) | :swimming(journey) => journey.bank
+    :riding(_) | :leaping(_) => none
+  }
+}
+
 // On a bank, her gaze sweeps to and fro across the river as `phase` changes.
 pub data Lookout { bank: Bank, place: Vec, phase: F64 = 0.0 }
 

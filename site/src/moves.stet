@@ -47,14 +47,25 @@ pub fn Game.advance(edit self, seconds: F64) {
     @ice.floes.size == old @ice.floes.size + 1
   }
 
-  // A cub that's home stays home, and she can only bring one there by reaching the den herself.
+  // No fewer cubs are ever home, and she can only bring one there by carrying it to the den.
   claim @family.home_count() == old @family.home_count()
     or (@family.home_count() == old @family.home_count() + 1
+      and old @family.carried() is not none
       and old @fox is :trotting(journey)
       and journey.bank == :home)
 
+  // Only a leap gets her across. A swim or a trot ends on the bank that it set out for.
+  claim if (old @fox).bank() is some(bank) { @fox.bank() == bank }
+
   // No cub is picked up or dropped on the river.
   claim old @fox is :trotting(_) or identical(@family, old @family)
+
+  // She only takes a cub up on the far bank, and only lets go of it once it's home.
+  claim if old @family.carried() is some(cub) {
+    @family.carried() == cub or @family.home_count() > old @family.home_count()
+  } else {
+    @family.carried() is none or (old @fox).bank() == :far
+  }
 
   // Each fall counts as one swim, and she swims for the bank that this crossing began from.
   claim if old @fox is not :swimming(_) and @fox is :swimming(journey) {
