@@ -8,6 +8,15 @@ A one-button game on a canvas. A fox fetches her cubs across a river as the spri
 
 It's written in Stet, whose pages are experimental. It has only been tried in Chromium.
 
+## Questions for the owner
+
+The brief doesn't settle these.
+
+- **Should a game end as soon as it can't be won?** It goes on while any floe bears her with the heaviest cub, even if that floe is out of reach or couldn't take a crack. After 25 seconds without a leap, the advice suggests starting over.
+- **Should the rocks hold her?** A leap at them, or past them, is a swim. They could be a place to stand, or such a leap could be refused.
+- **Should the thin tip of a large floe hold her?** Ice that's too narrow for her paws counts as water, and doesn't crack. The mark is red there. She could scramble further in, or break the tip off.
+- **Should she sink at the very edge of a bank?** The floe that she's leaping at holds its course, and can carry her landing a little way over the shore. If her piece is too small she still swims back, as the red mark said. It could count as reaching the bank.
+
 ## How to play
 
 - **Hold** Space, the mouse button or a finger to gather a jump, and **let go** to leap. Her reach grows and then shrinks, and letting go when it's back to nothing calls the jump off.
@@ -34,7 +43,8 @@ A floe's outline has whole-number corners, so its area is exact, and so is the a
 - A leap that ends in open water is a swim, and leaves every shape alone. A landing in which a crack is found splits just the floe that she hit, in two, whether she then rides it or sinks.
 - A forecast of ice is called safe exactly when the piece under her paws would bear her and any cub. A forecast of water never is, and a bank is only forecast for a leap that ends there.
 - She carries one cub at most, and keeps hold of it on the river. Each fall counts as one swim.
-- The number of cubs that are home never falls, and only rises as she trots along the home bank.
+- Only a leap gets her across: a swim or a trot ends on the bank that it set out for.
+- She only takes a cub up on the far bank, and only lets go of it once it's home. The number of cubs that are home never falls, and only rises when she trots home carrying one.
 - A game only ends when she's at rest on a bank. There it's won exactly when every cub is home. Otherwise it's lost exactly when she has had three swims, or no floe could bear her with the heaviest cub that's still away.
 - Only a win earns stars: one, another for no swims, and another for keeping to par. Recording a game never takes away a star.
 - A frame that takes no time changes nothing in the game.
@@ -52,20 +62,22 @@ The proofs take these on trust.
 - A crack follows the line of the jump to within 8 units, where she's about 70 long. Wherever she has a foothold a crack is found, it stays on the floe, and neither piece crosses itself. The tests wear the rivers' own floes down to scraps.
 - The spot that she's aiming at, whether it's on a bank, and which floe has a foothold there. Also the mapping between a floe's outline and its place on the river.
 - A leap at ice makes the very pieces that were forecast, at steady and at uneven frame rates, and neither jumps as it breaks off.
-- That she turns, swims back to where the crossing began, and fetches the nearest cub.
+- Where she is as she trots and swims. The proofs only know which bank she's at or making for. The tests see that she trots on land, swims in water, and gets there.
+- That she turns, and fetches the nearest cub.
 - The current and the jostling, which keep the ice in the pool.
 - An autopilot can win each river without a swim and within par.
 - What's drawn, by reading pixels back. White and blue ice, and the banks, are within a few units of where the rules have them, on a desktop and on a phone. She and her dots point the way that she'd leap, her piece and the mark are green or red as she'd stay dry or sink, and each cub is drawn where it is. Dark ice is only tested for its color, and the numbers on the canvas as text, before they're drawn.
-- The page's figures, its saved stars, and jumps that are interrupted. Its tests play a twin game beside it, and the two still agree after two minutes on the last river.
+- The page's figures, which fit a screen from 320 pixels wide, its saved stars, keys that are held down, and jumps that are interrupted. Its tests play a twin game beside it, and the two still agree after two minutes on the last river.
 
 Nothing checks the scenery, or how the sounds sound.
 
 **Where the brief was silent**
 
 - The crack passes just beside her paws, on the side away from the floe's middle.
-- Her paws need a little room. A leap that only just misses a floe scrambles onto it, and a scrap that's too narrow for her paws counts as water, and doesn't crack.
+- Her paws need a little room. A leap that only just misses a floe scrambles onto it, and a scrap or a tip that's too narrow for her paws counts as water.
 - She allows for a floe's drift, and lands on the spot that was marked. If she leaps at water and ice drifts under her, she lands on that.
-- On a bank there's no floe to turn her, so her gaze sweeps to and fro.
+- On a bank there's no floe to turn her, so her gaze sweeps to and fro. She trots to a cub or to her den by herself, following the shore.
+- Only the key, mouse or finger that began a jump can end it. Pausing or looking away calls it off.
 
 ## The code
 
