@@ -8,15 +8,6 @@ A one-button game on a canvas. A fox fetches her cubs across a river as the spri
 
 It's written in Stet, whose pages are experimental. It has only been tried in Chromium.
 
-## Questions for the owner
-
-The brief doesn't settle these.
-
-- **Should a game end as soon as it can't be won?** It goes on while any floe bears her with the heaviest cub, even if that floe is out of reach or couldn't take a crack. After 25 seconds without a leap, the advice suggests starting over.
-- **Should the rocks hold her?** A leap at them, or past them, is a swim. They could be a place to stand, or such a leap could be refused.
-- **Should the thin tip of a large floe hold her?** Ice that's too narrow for her paws counts as water, and doesn't crack. The mark is red there. She could scramble further in, or break the tip off.
-- **Should she sink at the very edge of a bank?** The floe that she's leaping at holds its course, and can carry her landing a little way over the shore. If her piece is too small she still swims back, as the red mark said. It could count as reaching the bank.
-
 ## How to play
 
 - **Hold** Space, the mouse button or a finger to gather a jump, and **let go** to leap. Her reach grows and then shrinks, and letting go when it's back to nothing calls the jump off.
@@ -25,9 +16,25 @@ The brief doesn't settle these.
 - Land in the middle and a floe is halved. Clip its edge and most of it is saved.
 - She fetches the cub that she lands nearest to, so you choose the order.
 - If she falls in, she swims back to where that crossing began, and keeps hold of any cub. The game ends at the third swim, or when she's ashore and no floe could bear her with the heaviest cub that's still away.
+- **Take back** (Z) undoes her last leap, and **Hurry** (F) runs the game three times as fast while you hold it. Each has a button too.
 - Escape pauses, R starts over and M mutes.
 
-There are six rivers. Each gives a star for bringing every cub home, one for doing it without a swim, and one for keeping to its par of leaps. The browser remembers your stars.
+There are six rivers. Each gives a star for bringing every cub home, one for doing it with no swim and nothing taken back, and one for keeping to its par. Par counts only the leaps that stand. The browser remembers your stars.
+
+### Going back
+
+- **Take back** returns everything to the moment when she began to gather her last leap, with nothing gathered. Each press goes back one more leap. Taps and called-off jumps aren't leaps, and there's no redo.
+- **Back to the den** takes back every leap since she last brought a cub home, or since the start. If there are none, it takes back the trip before.
+- Both are in the pause dialog, and in the result of a loss. They call off any jump, and close any dialog.
+- With no leap to take back, or after a win, they do nothing. The dialogs leave them out, and the button in play is grayed.
+- Afterwards everything stands still until you press the jump or Hurry, and that press acts as usual.
+- The result says how many leaps were taken back. Starting afresh forgets them, but going back to the first leap doesn't.
+
+### Hurrying
+
+- Speed is normal while she gathers a jump or is in the air. Hurry then resumes, if it's still held.
+- Letting go, pausing, looking away, taking back or starting over ends it, and so does the result. It costs no star.
+- If a key and a finger both hold it, it lasts until both have let go.
 
 ## The rules
 
@@ -73,6 +80,11 @@ Nothing checks the scenery, or how the sounds sound.
 
 **Where the brief was silent**
 
+- A game that can't be won goes on while any floe bears her with the heaviest cub, even if that floe is out of reach or couldn't take a crack.
+- The rocks don't hold her. A leap at them, or past them, is a swim.
+- The thin tip of a large floe is water. It doesn't crack, and the mark is red there.
+- Too small a piece sinks her, even where its floe has carried her landing over the shore.
+- The advice mentions Take back from a swim until her next leap. After 15 seconds of the game's time without a leap it mentions Hurry, and after 25 it suggests starting over too.
 - The crack passes just beside her paws, on the side away from the floe's middle.
 - Her paws need a little room. A leap that only just misses a floe scrambles onto it, and a scrap or a tip that's too narrow for her paws counts as water.
 - She allows for a floe's drift, and lands on the spot that was marked. If she leaps at water and ice drifts under her, she lands on that.
