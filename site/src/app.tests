@@ -1,6 +1,6 @@
 import test_tabs { BrowserTab, TestColor, css, open_blank_tab, wait }
+import ./attempt { is_aimed_at_water }
 import ./forecast { forecast }
-import ./game { Game }
 import ./plane { vec }
 import ./twin {
   Twin, color_at, is_fur, is_green, pass, pass_until, play_until, press, release, river,
@@ -72,12 +72,6 @@ test "after two minutes on the last river, the page still shows its twin's game"
   }
 
   expect twin.game.leaps > 20
-}
-
-fn is_aimed_at_water(game: Game) -> Bool {
-  forecast(game) is some(it)
-    and it.landing is :water
-    and game.ice.floes.all(floe => (it.mark - floe.motion.position).length() > floe.radius + 10.0)
 }
 
 test "three swims end the game with no stars, and it can be tried again" {

@@ -1,5 +1,6 @@
 // A player that uses the same button, and sees the same forecast, as a person does. It shows the
 // game off behind the title, and lets the tests show that each river can be crossed.
+import ./attempt { Attempt }
 import ./forecast { Forecast, forecast }
 import ./fox
 import ./game { Game }
@@ -12,14 +13,14 @@ pub type Autopilot { waited: F64 = 0.0 }
 
 pub fn Autopilot.new() -> Autopilot { Autopilot {} }
 
-pub fn Autopilot.play(edit self, edit game: Game, seconds: F64) {
-  match @choose(game, seconds) {
+pub fn Autopilot.play(edit self, edit attempt: Attempt, seconds: F64) {
+  match @choose(attempt.game, seconds) {
     :wait => {}
-    :press => game.gather()
-    :release => game.release()
+    :press => attempt.gather()
+    :release => attempt.release()
     :tap => {
-      game.gather()
-      game.release()
+      attempt.gather()
+      attempt.release()
     }
   }
 }

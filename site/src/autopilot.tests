@@ -2,13 +2,13 @@ import ./level { Level }
 
 // Plays a level for up to ten minutes, after first watching the river for `delay` seconds.
 fn play_through(level: Level, delay: F64) -> Game {
-  var game = level.start(), pilot = Autopilot()
-  while game.ending() is none and game.time < 600.0 {
-    if game.time >= delay { pilot.play(edit game, 0.05) }
-    game.advance(0.05)
+  var attempt = Attempt(level.start()), pilot = Autopilot()
+  while attempt.game.ending() is none and attempt.game.time < 600.0 {
+    if attempt.game.time >= delay { pilot.play(edit attempt, 0.05) }
+    attempt.advance(0.05)
   }
 
-  game
+  attempt.game
 }
 
 test "every level can be won without a swim, and within its par" {

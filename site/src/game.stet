@@ -1,4 +1,4 @@
-// One attempt at one river, from the first leap until the cubs are home or she has to give up.
+// One game on one river, from the first leap until the cubs are home or she has to give up.
 import ./drift { longest_step }
 import ./family { Cub, Family }
 import ./fox { Fox, Journey, Leap, Lookout, Perch }
@@ -141,6 +141,9 @@ pub fn Game.take_events(edit self) -> List<Event> {
 
   replace(edit @events, [])
 }
+
+// The game as it is now, to come back to. She has nothing gathered, and no event is heard twice.
+pub fn Game.moment(self) -> Game { Game { ..self, held_seconds: none, events: [] } }
 
 // The button goes down. It does nothing if she's busy, or is already gathering.
 pub fn Game.gather(edit self) {

@@ -1,5 +1,6 @@
 // The page's state: which screen is showing, the game on the river, and the one button.
 import storage
+import ./attempt { Attempt }
 import ./autopilot { Autopilot }
 import ./coach { Coach }
 import ./drift { longest_step }
@@ -13,7 +14,7 @@ pub type Phase = title | playing | paused | finished
 
 pub var phase = Phase.title
 pub var level = Level.first_thaw
-pub var game = Level.first_thaw.start()
+pub var attempt = Attempt(Level.first_thaw.start())
 pub var flourishes = List<Flourish>()
 
 // This trails a little behind the way that she faces, so that she never spins round in one frame.
@@ -23,6 +24,7 @@ var coach = Coach()
 var demo_pilot = Autopilot()
 
 live saved = storage.slot("records", Records {})
+pub live game = @attempt.game
 pub live progress = @saved.value
 pub live advice = @coach.advice(@game)
 pub live ending = @game.ending()
@@ -30,7 +32,7 @@ pub live ending = @game.ending()
 fn open(next_phase: Phase, next_level: Level) {
   @phase = next_phase
   @level = next_level
-  @game = next_level.start()
+  @attempt = Attempt(next_level.start())
   @flourishes = []
   @drawn_facing = 0.0
   @coach = Coach()
@@ -88,13 +90,13 @@ var held_button: Button? = none
 pub fn press(button: Button) {
   if @phase != :playing or @held_button is not none { return }
   @held_button = button
-  @game.gather()
+  @attempt.gather()
 }
 
 pub fn release(button: Button) {
   if @held_button != button { return }
   @held_button = none
-  @game.release()
+  @attempt.release()
 }
 
 // The browser has taken this button away, as it does with a palm on the screen.
@@ -105,7 +107,7 @@ pub fn cancel(button: Button) {
 // Forgets the hold, without leaping.
 fn call_off() {
   @held_button = none
-  @game.relax()
+  @attempt.relax()
 }
 
 pub fn tick(elapsed: F64) {
@@ -113,15 +115,15 @@ pub fn tick(elapsed: F64) {
 
   // A hidden tab gets no frames, so a long gap counts as a short one.
   seconds = elapsed.clamp(0.0, longest_step)
-  if @phase == :title { @demo_pilot.play(edit @game, seconds) }
-  @game.advance(seconds)
+  if @phase == :title { @demo_pilot.play(edit @attempt, seconds) }
+  @attempt.advance(seconds)
 
   // A button that went down while she was busy takes effect as soon as she's ready.
-  if @held_button is not none { @game.gather() }
+  if @held_button is not none { @attempt.gather() }
 
   @drawn_facing += turn_between(@drawn_facing, @game.facing()) * seconds * 18.0
   grow_older(edit @flourishes, seconds)
-  for event in @game.take_events() {
+  for event in @attempt.take_events() {
     @coach.notice(event, @game.time)
     if @phase == :playing { sound.play(event) }
     @flourishes.push(Flourish { event, place: @game.place() })

@@ -1,0 +1,223 @@
+import ./autopilot { Autopilot }
+import ./floe { slab }
+import ./forecast { forecast }
+import ./ice { Ice }
+import ./level { Level }
+import ./plane { vec }
+import ./river { River }
+
+// Lets the autopilot play until the condition is met.
+pub fn play_on(edit attempt: Attempt, is_done: fn(Game) -> Bool) {
+  var pilot = Autopilot()
+  while not is_done(attempt.game) {
+    expect attempt.game.time < 200.0
+    pilot.play(edit attempt, 0.05)
+    attempt.advance(0.05)
+  }
+}
+
+fn Attempt.pass(edit self, frames: Int) {
+  for _ in 0..frames { @advance(0.05) }
+}
+
+fn Attempt.hold_for(edit self, frames: Int) {
+  @gather()
+  @pass(frames)
+  @release()
+}
+
+pub fn is_aimed_at_water(game: Game) -> Bool {
+  forecast(game) is some(it)
+    and it.landing is :water
+    and game.ice.floes.all(floe => (it.mark - floe.motion.position).length() > floe.radius + 10.0)
+}
+
+// She leaps at open water, and is left swimming.
+pub fn fall_in(edit attempt: Attempt) {
+  attempt.gather()
+  while not is_aimed_at_water(attempt.game) { attempt.pass(1) }
+  attempt.release()
+  while attempt.game.fox is :leaping(_) { attempt.pass(1) }
+  expect attempt.game.fox is :swimming(_)
+}
+
+test "a leap that's taken back leaves the river still, and the same hold makes the same pieces" {
+  var attempt = Attempt(Level.first_thaw.start())
+  attempt.go_back(:leap)
+  attempt.pass(2)
+  before = copy attempt.game
+  expect before.ice.floes.size == 22 and before.time == 0.1 and attempt.leaps_taken_back == 0
+
+  attempt.hold_for(12)
+  attempt.pass(20)
+  after = copy attempt.game
+  expect after.ice.floes.size == 23 and after.leaps == 1
+
+  attempt.go_back(:leap)
+  attempt.pass(100)
+  expect attempt.game == before and attempt.leaps_taken_back == 1
+
+  attempt.hold_for(12)
+  attempt.pass(20)
+  expect attempt.game == after
+}
+
+test "a leap can be taken back in the air, swimming, trotting, at rest or gathering the next" {
+  var attempt = Attempt(Level.first_thaw.start())
+  before = copy attempt.game
+  state = each("air", "swimming", "trotting", "at rest", "gathering")
+  if state == "air" { attempt.hold_for(12) } else { fall_in(edit attempt) }
+  while state == "trotting" and attempt.game.fox is not :trotting(_) { attempt.pass(1) }
+  if state is "at rest" | "gathering" { attempt.pass(100) }
+  if state == "gathering" { attempt.gather() }
+
+  attempt.go_back(:leap)
+  attempt.release()
+  expect attempt.game == before and attempt.is_still
+}
+
+test "what was heard before a leap isn't heard again when it's taken back" {
+  var attempt = Attempt(Level.first_thaw.start())
+  attempt.hold_for(0)
+  attempt.hold_for(12)
+  expect attempt.take_events() == [:turned, :leapt]
+  attempt.go_back(:leap)
+  expect attempt.take_events().is_empty() and attempt.game.turning == -1.0
+}
+
+test "until the cub is home, its trip is the one that Back to the den takes back" {
+  var attempt = Attempt(Level.alder_bend.start())
+  play_on(edit attempt, game => game.fox is :trotting(way) and way.bank == :home)
+  leaps = attempt.game.leaps
+  attempt.go_back(:trip)
+  expect attempt.game.leaps == 0 and attempt.leaps_taken_back == leaps
+}
+
+test "a win can't be taken back, though its last leap can until the cub is home" {
+  var attempt = Attempt(Level.first_thaw.start())
+  play_on(edit attempt, game => game.fox is :trotting(way) and way.bank == :home)
+  expect attempt.can_go_back()
+  play_on(edit attempt, game => game.ending() is not none)
+  won = copy attempt
+  attempt.go_back(each(Stretch.all))
+  expect attempt == won and not attempt.can_go_back()
+}
+
+type Input = press | release | call_off | frame
+
+// A slow model, which keeps no moments. It goes back by playing the game again from the start,
+// without the inputs that came after the press that it's going back to.
+type Replay {
+  start: Game,
+  game: Game,
+  inputs: List<Input> = [],
+  inputs_before_press: Int = 0,
+  inputs_before_leaps: List<Int> = [],
+  leaps_at_homecomings: List<Int> = [],
+}
+
+fn Replay.apply(edit self, input: Input) {
+  was_gathering = @game.held_seconds is not none
+  match input {
+    :press => @game.gather()
+    :release => @game.release()
+    :call_off => @game.relax()
+    :frame => @game.advance(0.05)
+  }
+
+  if not was_gathering and @game.held_seconds is not none { @inputs_before_press = @inputs.size }
+  for event in @game.take_events() {
+    if event is :leapt { @inputs_before_leaps.push(@inputs_before_press) }
+    if event is :brought_home(_) { @leaps_at_homecomings.push(@game.leaps) }
+  }
+
+  @inputs.push(input)
+}
+
+fn Replay.gone_back(self, stretch: Stretch) -> Replay {
+  standing = match stretch {
+    :leap => @game.leaps - 1
+    :trip => @leaps_at_homecomings.last_where(leaps => leaps < @game.leaps) else 0
+  }
+
+  var earlier = Replay { start: @start, game: @start }
+  for input in @inputs[..@inputs_before_leaps[standing]] { earlier.apply(input) }
+  earlier
+}
+
+type Frames = Int where 0 <= it <= 60
+type Step = input(Input) | hold(Frames) | wait(Frames) | fetch_cub | go_back(Stretch)
+
+type Pair { attempt: Attempt, model: Replay, taken_back: Int = 0, is_still: Bool = false }
+
+fn Pair.apply(edit self, input: Input) {
+  match input {
+    :press => @attempt.gather()
+    :release => @attempt.release()
+    :call_off => @attempt.relax()
+    :frame => @attempt.advance(0.05)
+  }
+
+  _ = @attempt.take_events()
+  if input == :press { @is_still = false }
+  if not @is_still { @model.apply(input) }
+}
+
+fn Pair.take_step(edit self, step: Step) {
+  match step {
+    :input(input) => @apply(input)
+    :hold(frames) => {
+      for input in [Input.press] + List.filled(frames, Input.frame) + [:release] { @apply(input) }
+    }
+    :wait(frames) => for _ in 0..frames { @apply(:frame) }
+    :fetch_cub => @fetch_cub()
+    :go_back(stretch) => {
+      @attempt.go_back(stretch)
+      leaps = @model.game.leaps
+      if leaps == 0 or @model.game.family.is_all_home() { return }
+      @model = @model.gone_back(stretch)
+      @taken_back += leaps - @model.game.leaps
+      @is_still = true
+    }
+  }
+}
+
+fn Pair.fetch_cub(edit self) {
+  var pilot = Autopilot()
+  cubs_home = @model.game.family.home_count()
+  for _ in 0..900 {
+    if @model.game.family.home_count() > cubs_home or @model.game.ending() is not none { return }
+    move = pilot.choose(@model.game, 0.05)
+    if move is :press | :tap or @is_still { @apply(:press) }
+    if move is :release | :tap { @apply(:release) }
+    @apply(:frame)
+  }
+}
+
+fn expect_as_replayed(start: Game, steps: [Step]) {
+  var pair = Pair { attempt: Attempt(start), model: Replay { start, game: start } }
+  for step in steps {
+    pair.take_step(step)
+    expect pair.attempt.game == pair.model.game and pair.attempt.is_still == pair.is_still
+    expect pair.attempt.leaps_taken_back == pair.taken_back
+  }
+}
+
+// A narrow pool with few floes, so that a trip is short and quick to replay.
+fn small_river() -> Game {
+  floes = [-210.0, -70.0, 70.0, 210.0].map(y => slab(130, 130, vec(0, y)))
+  Game(River { half_width: 150.0, current: :wheel, speed: 20.0 }, Ice(floes), [:pip, :sorrel, :pip])
+}
+
+test "going back is the same as playing again without what was taken back" (steps: List<Step>) {
+  set_time_limit(120s)
+  expect_as_replayed(small_river(), steps)
+}
+
+test "so is going back over several trips on a real river" {
+  set_time_limit(120s)
+  expect_as_replayed(Level.otter_race.start(), [
+    :fetch_cub, :fetch_cub, :hold(12), :wait(40), :go_back(:trip), :go_back(:leap), :fetch_cub,
+    :go_back(:trip), :go_back(:trip), :go_back(:trip),
+  ])
+}
