@@ -1,6 +1,7 @@
 import ./autopilot { Autopilot }
 import ./floe { slab }
 import ./forecast { forecast }
+import ./game { won_after }
 import ./ice { Ice }
 import ./level { Level }
 import ./plane { vec }
@@ -39,6 +40,13 @@ pub fn fall_in(edit attempt: Attempt) {
   attempt.release()
   while attempt.game.fox is :leaping(_) { attempt.pass(1) }
   expect attempt.game.fox is :swimming(_)
+}
+
+// An attempt that she has won with these figures.
+pub fn won(leaps: Int, swims: Int, taken_back: Int = 0) -> Attempt {
+  game = won_after(leaps, swims)
+  takeoffs = List.filled_by(leaps, before => won_after(before, 0))
+  Attempt { game, takeoffs, crouch: game, leaps_taken_back: taken_back }
 }
 
 test "a leap that's taken back leaves the river still, and the same hold makes the same pieces" {

@@ -2,6 +2,7 @@
 import icons { Icon }
 import widgets/dialog
 import widgets/shortcuts
+import ./attempt { Attempt }
 import ./game { Ending, Game }
 import ./keys
 import ./records { Feat, has_achieved }
@@ -42,7 +43,7 @@ pub view EndDialog(ending: Ending) {
     on.keydown={keys.key_down(event)}
   >
     <h2>{headline(ending)}</h2>
-    <p id="summary">{summary(ending, session.game)}</p>
+    <p id="summary">{summary(ending, session.attempt)}</p>
     if ending == :all_home {
       <ul class="feats">
         for feat in Feat.all { <FeatRow feat={feat}/> }
@@ -72,7 +73,13 @@ table headline(ending: Ending) -> Str {
   :too_little_ice => "The ice has run out"
 }
 
-fn summary(ending: Ending, game: Game) -> Text {
+fn summary(ending: Ending, attempt: Attempt) -> Text {
+  outcome = outcome_of(ending, attempt.game)
+  if attempt.leaps_taken_back == 0 { return outcome }
+  "{outcome} {attempt.leaps_taken_back.with_noun("leap was", "leaps were")} taken back."
+}
+
+fn outcome_of(ending: Ending, game: Game) -> Text {
   cubs = "Cubs home: {game.family.home_count()} of {game.family.members.size}."
   match ending {
     :all_home => "It took {game.leaps} leaps and {game.swims.with_noun("swim", "swims")}."
@@ -82,7 +89,7 @@ fn summary(ending: Ending, game: Game) -> Text {
 }
 
 view FeatRow(feat: Feat) {
-  live is_earned = has_achieved(session.game, session.level, feat)
+  live is_earned = has_achieved(session.attempt, session.level, feat)
 
   <li class.earned={@is_earned}>
     <Icon name={icons.star}/>

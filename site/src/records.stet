@@ -1,6 +1,6 @@
 // The stars that a game earns, and the best that have been earned on each river.
 import json { Json }
-import ./game { Game }
+import ./attempt { Attempt }
 import ./level { Level }
 
 pub type Stars = Int where 0 <= it <= 3
@@ -8,23 +8,25 @@ pub type Stars = Int where 0 <= it <= 3
 pub type Feat = all_home | dry | within_par
 
 // Nothing counts unless every cub is home.
-pub fn has_achieved(game: Game, level: Level, feat: Feat) -> Bool {
+pub fn has_achieved(attempt: Attempt, level: Level, feat: Feat) -> Bool {
+  game = attempt.game
   game.ending() == :all_home and match feat {
     :all_home => true
-    :dry => game.swims == 0
+    :dry => game.swims == 0 and attempt.leaps_taken_back == 0
     :within_par => game.leaps <= level.par
   }
 }
 
-pub fn stars_for(game: Game, level: Level) -> Stars {
+pub fn stars_for(attempt: Attempt, level: Level) -> Stars {
+  spec is_dry = attempt.game.swims == 0 and attempt.leaps_taken_back == 0
   claim result
-    == if game.ending() == :all_home {
-      1 + Int(game.swims == 0) + Int(game.leaps <= level.par)
+    == if attempt.game.ending() == :all_home {
+      1 + Int(is_dry) + Int(attempt.game.leaps <= level.par)
     } else {
       0
     }
 
-  Feat.all.count(feat => has_achieved(game, level, feat))
+  Feat.all.count(feat => has_achieved(attempt, level, feat))
 }
 
 // The keys are the levels' names.

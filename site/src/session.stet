@@ -69,7 +69,7 @@ task pause_when_away {
 task finish {
   run while @phase == :playing and @ending is not none
 
-  (played, stars) = (@level, stars_for(@game, @level))
+  (played, stars) = (@level, stars_for(@attempt, @level))
   if stars > @progress.best(played) { @saved.change(it => it.add(played, stars)) }
   await sleep(1.2s)
   @phase = :finished
