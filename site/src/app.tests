@@ -3,7 +3,7 @@ import ./attempt { is_aimed_at_water }
 import ./forecast { forecast }
 import ./plane { vec }
 import ./twin {
-  Twin, color_at, is_fur, is_green, pass, pass_until, play_until, press, release, river,
+  Twin, color_at, figures, is_fur, is_green, pass, pass_until, play_until, press, release, river,
 }
 
 with test_tabs
@@ -29,11 +29,6 @@ test "holding Space shows the piece that she'd keep, and letting go puts her on 
 
 fn stars(tab: BrowserTab, river_number: Int) -> Text {
   tab.name_of(css("#river-{river_number} .stars"))
-}
-
-// The load, the leaps, the warmth and then each cub.
-fn figures(tab: BrowserTab) -> List<Text> {
-  tab.texts(css("#load, #leaps")) + [tab.name_of(css("#warmth"))] + tab.texts(css(".cubs li"))
 }
 
 test "a cub is followed all the way home, and the stars are kept" {
@@ -83,7 +78,7 @@ test "three swims end the game with no stars, and it can be tried again" {
     pass_until(edit twin, is_aimed_at_water)
     release(edit twin)
     pass_until(edit twin, game => game.fox is :swimming(_))
-    expect tab.is_visible("Open water! She swims back.")
+    expect tab.is_visible("Open water! She swims back. Take back (Z) undoes it.")
     expect figures(tab)[2] == "{warmth} of 3"
     pass_until(edit twin, game => game.fox is :watching(_))
   }

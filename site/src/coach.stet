@@ -4,32 +4,41 @@ import ./game { Event, Game }
 // After this many seconds without a leap, the player may be stuck.
 const patience = 25.0
 
-pub type Coach { did_ice_give_way: Bool = false, last_leap_time: F64 = 0.0 }
+// `is_wet` lasts from a fall until her next leap.
+pub type Coach { is_wet: Bool = false, did_ice_give_way: Bool = false, waiting_since: F64 }
 
-pub fn Coach.new() -> Coach { Coach {} }
+pub fn Coach.new(time: F64 = 0.0) -> Coach { Coach { waiting_since: time } }
 
 pub fn Coach.notice(edit self, event: Event, time: F64) {
   match event {
-    :leapt => @last_leap_time = time
-    :splashed(ice_gave_way) => @did_ice_give_way = ice_gave_way
+    :leapt => (@is_wet, @waiting_since) = (false, time)
+    :splashed(ice_gave_way) => (@is_wet, @did_ice_give_way) = (true, ice_gave_way)
     else => {}
   }
 }
 
-pub fn Coach.advice(self, game: Game) -> Text {
+pub fn Coach.advice(self, game: Game, is_still: Bool = false) -> Text {
   load = game.family.load()
   if game.ending() is not none { return "" }
+  if is_still {
+    return "Taken back. Everything stands still until you jump or Hurry."
+  }
+
   if game.fox is :swimming(_) {
     cause = if @did_ice_give_way { "That piece couldn’t bear {load} kg." } else { "Open water!" }
-    return "{cause} She swims back."
+    return "{cause} She swims back. Take back (Z) undoes it."
   }
 
   if game.leaps == 0 {
     return "Hold Space, or press and hold anywhere, to gather a jump. Let go on green."
   }
 
-  if game.time - @last_leap_time > patience {
+  if game.time - @waiting_since > patience {
     return "Nothing in reach? Wait for the current, or start over."
+  }
+
+  if @is_wet {
+    return "Wet paws! Leap on, or Take back (Z) to try that leap again."
   }
 
   if game.family.carried() is some(cub) {

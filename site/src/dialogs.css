@@ -49,6 +49,6 @@ li { margin: 0 }
 
 .choices { display: grid; grid-template-columns: 1fr 1fr; gap: 8px; margin-top: 22px }
 .choices button { height: 44px }
-.choices button:first-child:nth-last-child(3) { grid-column: 1 / -1 }
+.choices button:first-child:nth-last-child(odd) { grid-column: 1 / -1 }
 .choices button:not(.primary) { border-color: rgb(255 255 255 / 0.14); background: rgb(255 255 255 / 0.07) }
 .choices button:not(.primary):hover { background: rgb(255 255 255 / 0.14) }

@@ -27,6 +27,7 @@ pub view PauseDialog() {
     <shortcuts.Sheet class="keys" commands={keys.commands}/>
     <div class="choices">
       <button class="primary" autofocus on.click={session.resume()}>"Carry on"</button>
+      <WaysBack/>
       <button on.click={session.play(session.level)}>"Start over"</button>
       <button on.click={session.show_title()}>"All rivers"</button>
     </div>
@@ -50,6 +51,7 @@ pub view EndDialog(ending: Ending) {
       </ul>
     }
     <div class="choices">
+      <WaysBack/>
       if @next is some(next) {
         <button class="primary" autofocus on.click={session.play(next)}>
           "On to {next.title}"
@@ -65,6 +67,13 @@ pub view EndDialog(ending: Ending) {
       <button on.click={session.show_title()}>"All rivers"</button>
     </div>
   </dialog.AlertDialog>
+}
+
+view WaysBack() {
+  if session.can_go_back {
+    <button on.click={session.go_back(:leap)}>"Take back"</button>
+    <button on.click={session.go_back(:trip)}>"Back to the den"</button>
+  }
 }
 
 table headline(ending: Ending) -> Str {

@@ -3,9 +3,10 @@ import widgets/shortcuts { Command }
 import ./session
 import ./sound
 
-pub type Shortcut = pause | start_over | mute
+pub type Shortcut = take_back | pause | start_over | mute
 
 pub const commands: List<Command<Shortcut>> = [
+  Command { id: Shortcut.take_back, label: "Take back", keys: "z" },
   Command { id: Shortcut.pause, label: "Pause", keys: "escape" },
   Command { id: Shortcut.start_over, label: "Start over", keys: "r" },
   Command { id: Shortcut.mute, label: "Sound on or off", keys: "m" },
@@ -23,6 +24,7 @@ pub fn key_down(event: KeyEvent) {
     session.press(:space)
   } else if @listener.press(event, available()) is some(shortcut) {
     match shortcut {
+      :take_back => session.go_back(:leap)
       :pause => session.pause()
       :start_over => session.play(session.level)
       :mute => sound.toggle_mute()
@@ -40,6 +42,7 @@ pub fn key_up(event: KeyEvent) {
 // While a dialog is open, Escape is left for closing it.
 fn available() -> List<Command<Shortcut>> {
   commands.filter(command => match command.id {
+    :take_back => session.can_go_back
     :pause => session.phase == :playing
     :start_over => session.phase != :title
     :mute => true

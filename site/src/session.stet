@@ -1,6 +1,6 @@
 // The page's state: which screen is showing, the game on the river, and the one button.
 import storage
-import ./attempt { Attempt }
+import ./attempt { Attempt, Stretch }
 import ./autopilot { Autopilot }
 import ./coach { Coach }
 import ./drift { longest_step }
@@ -26,16 +26,28 @@ var demo_pilot = Autopilot()
 live saved = storage.slot("records", Records {})
 pub live game = @attempt.game
 pub live progress = @saved.value
-pub live advice = @coach.advice(@game)
+pub live advice = @coach.advice(@game, is_still: @attempt.is_still)
 pub live ending = @game.ending()
+pub live can_go_back = @phase != :title and @attempt.can_go_back()
 
 fn open(next_phase: Phase, next_level: Level) {
-  @phase = next_phase
   @level = next_level
   @attempt = Attempt(next_level.start())
+  cut_to(next_phase)
+}
+
+pub fn go_back(stretch: Stretch) {
+  if not @can_go_back { return }
+  @attempt.go_back(stretch)
+  cut_to(:playing)
+}
+
+// The game has jumped to another moment, so nothing that followed the old one carries over.
+fn cut_to(next_phase: Phase) {
+  @phase = next_phase
   @flourishes = []
-  @drawn_facing = 0.0
-  @coach = Coach()
+  @drawn_facing = @game.facing()
+  @coach = Coach(@game.time)
   @held_button = none
 }
 

@@ -3,12 +3,14 @@
 // no time at each step of a test, which changes nothing, so the two agree however long they play.
 import test_tabs { BrowserTab, TestColor, css, open_blank_tab, role, wait }
 import ./autopilot { Autopilot }
+import ./fracture { to_vec }
 import ./game { Game }
 import ./level { Level }
 import ./paint/camera { Camera }
 import ./plane { Vec, vec }
 
-pub data Twin { tab: BrowserTab, game: Game, window: Vec }
+// `at_last_press` is the game as it was just before Space last went down.
+pub data Twin { tab: BrowserTab, game: Game, at_last_press: Game, window: Vec }
 
 pub fn river() -> Text { role(:img, "The river") }
 
@@ -26,7 +28,12 @@ pub fn Twin.new(
   tab.visit("/")
   wait(50ms)
   tab.click(css("#river-{level.number()}"))
-  Twin { tab, game: level.start(), window: vec(F64(width), F64(height)) }
+  Twin {
+    tab,
+    game: level.start(),
+    at_last_press: level.start(),
+    window: vec(F64(width), F64(height)),
+  }
 }
 
 pub fn pass(edit twin: Twin, frames: Int) {
@@ -36,6 +43,7 @@ pub fn pass(edit twin: Twin, frames: Int) {
 
 pub fn press(edit twin: Twin) {
   twin.tab.key_down("space")
+  twin.at_last_press = twin.game
   twin.game.gather()
 }
 
@@ -47,6 +55,16 @@ pub fn release(edit twin: Twin) {
 pub fn color_at(twin: Twin, place: Vec) -> TestColor {
   pixel = Camera(twin.window, twin.game.river).to_screen(place)
   twin.tab.color_at(river(), pixel.x, pixel.y)
+}
+
+// The load, the leaps, the warmth and then each cub.
+pub fn figures(tab: BrowserTab) -> List<Text> {
+  tab.texts(css("#load, #leaps")) + [tab.name_of(css("#warmth"))] + tab.texts(css(".cubs li"))
+}
+
+// The color at a corner of each piece of ice. It changes if the ice moves by less than a pixel.
+pub fn rim_colors(twin: Twin) -> List<TestColor> {
+  twin.game.ice.floes.map(floe => color_at(twin, floe.to_river(to_vec(floe.shape.edges[0].from))))
 }
 
 pub fn is_fur(color: TestColor) -> Bool { color.r > 200 and 70 < color.g < 130 and color.b < 60 }

@@ -170,7 +170,8 @@ test "her piece, the mark and the tag are green if she'd stay dry, and red if sh
 
   release(edit twin)
   pass_until(edit twin, game => game.fox is not :leaping(_))
-  expect twin.tab.is_visible("That piece couldn’t bear 10 kg. She swims back.") == not is_safe
+  sinking = "That piece couldn’t bear 10 kg. She swims back. Take back (Z) undoes it."
+  expect twin.tab.is_visible(sinking) == not is_safe
 }
 
 fn is_cub_fur(color: TestColor) -> Bool { color.r > 170 and 90 < color.g < 150 and color.b < 90 }
