@@ -1,7 +1,8 @@
 // Chooses the line of advice at the foot of the screen.
 import ./game { Event, Game }
 
-// After this many seconds without a leap, the player may be stuck.
+// After this many seconds without a leap, the player may be bored, and then stuck.
+const long_wait = 15.0
 const patience = 25.0
 
 // `is_wet` lasts from a fall until her next leap.
@@ -29,12 +30,21 @@ pub fn Coach.advice(self, game: Game, is_still: Bool = false) -> Text {
     return "{cause} She swims back. Take back (Z) undoes it."
   }
 
+  waited = game.time - @waiting_since
   if game.leaps == 0 {
-    return "Hold Space, or press and hold anywhere, to gather a jump. Let go on green."
+    return if waited > long_wait {
+      "Hold Space, or anywhere, and let go on green. Hurry (F) shortens the wait."
+    } else {
+      "Hold Space, or press and hold anywhere, to gather a jump. Let go on green."
+    }
   }
 
-  if game.time - @waiting_since > patience {
-    return "Nothing in reach? Wait for the current, or start over."
+  if waited > patience {
+    return "Nothing in reach? Hold Hurry (F) to speed the current, or start over."
+  }
+
+  if waited > long_wait {
+    return "Waiting for a floe? Hold Hurry (F) to speed the current."
   }
 
   if @is_wet {

@@ -8,8 +8,30 @@ test "the advice follows the game" {
   for _ in 0..12 { game.advance(0.05) }
   game.release()
   coach.notice(:leapt, game.time)
-  for _ in 0..490 { game.advance(0.05) }
+  for _ in 0..290 { game.advance(0.05) }
   expect coach.advice(game).starts_with("She faces outward")
   for _ in 0..20 { game.advance(0.05) }
-  expect coach.advice(game).starts_with("Nothing in reach?")
+  expect coach.advice(game).starts_with("Waiting for a floe? Hold Hurry")
+  for _ in 0..180 { game.advance(0.05) }
+  expect coach.advice(game).starts_with("Waiting for a floe? Hold Hurry")
+  for _ in 0..20 { game.advance(0.05) }
+  expect coach.advice(game).starts_with("Nothing in reach? Hold Hurry")
+}
+
+test "a long wait for the first leap mentions Hurry, and still says how to jump" {
+  var game = Level.first_thaw.start()
+  for _ in 0..310 { game.advance(0.05) }
+  advice = Coach().advice(game)
+  expect advice.starts_with("Hold Space") and advice.contains("Hurry")
+}
+
+test "Take back is mentioned from a swim until her next leap" {
+  var game = Level.first_thaw.start(), coach = Coach()
+  game.gather()
+  for _ in 0..12 { game.advance(0.05) }
+  game.release()
+  coach.notice(:splashed(false), game.time)
+  expect coach.advice(game).contains("Take back")
+  coach.notice(:leapt, game.time)
+  expect not coach.advice(game).contains("Take back")
 }

@@ -135,6 +135,8 @@ pub fn Game.ending(self) -> Ending? {
 
 pub fn Game.can_leap(self) -> Bool { @fox is :watching(_) | :riding(_) and @ending() is none }
 
+pub fn Game.is_jumping(self) -> Bool { @held_seconds is not none or @fox is :leaping(_) }
+
 // The events since this was last called.
 pub fn Game.take_events(edit self) -> List<Event> {
   claim identical(self, Game { ..old self, events: [] })

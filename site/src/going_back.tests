@@ -3,7 +3,7 @@ import test_tabs { BrowserTab, css, open_blank_tab, wait }
 import ./attempt { is_aimed_at_water }
 import ./level { Level }
 import ./twin {
-  Twin, color_at, figures, is_fur, pass, pass_until, play_until, press, release, rim_colors,
+  Twin, color_at, figures, hold_for, is_fur, pass, pass_until, play_until, press, release, rim_colors,
 }
 
 with test_tabs
@@ -15,12 +15,6 @@ fn leaps(twin: Twin) -> Text { figures(twin.tab)[1] }
 fn choices(tab: BrowserTab) -> List<Text> { tab.texts(css("dialog button")) }
 
 fn choose(tab: BrowserTab, choice: Str) { tab.click(css("dialog button", text: choice)) }
-
-fn hold_for(edit twin: Twin, frames: Int) {
-  press(edit twin)
-  pass(edit twin, frames)
-  release(edit twin)
-}
 
 // She leaps at open water, and swims back to the bank.
 fn swim(edit twin: Twin) {

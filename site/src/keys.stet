@@ -3,10 +3,11 @@ import widgets/shortcuts { Command }
 import ./session
 import ./sound
 
-pub type Shortcut = take_back | pause | start_over | mute
+pub type Shortcut = take_back | hurry | pause | start_over | mute
 
 pub const commands: List<Command<Shortcut>> = [
   Command { id: Shortcut.take_back, label: "Take back", keys: "z" },
+  Command { id: Shortcut.hurry, label: "Hurry (hold)", keys: "f" },
   Command { id: Shortcut.pause, label: "Pause", keys: "escape" },
   Command { id: Shortcut.start_over, label: "Start over", keys: "r" },
   Command { id: Shortcut.mute, label: "Sound on or off", keys: "m" },
@@ -25,6 +26,7 @@ pub fn key_down(event: KeyEvent) {
   } else if @listener.press(event, available()) is some(shortcut) {
     match shortcut {
       :take_back => session.go_back(:leap)
+      :hurry => session.press_hurry(:key(event.code))
       :pause => session.pause()
       :start_over => session.play(session.level)
       :mute => sound.toggle_mute()
@@ -32,8 +34,10 @@ pub fn key_down(event: KeyEvent) {
   }
 }
 
-// During play, Space is always the jump, even if one of the scoreboard's buttons has the focus.
 pub fn key_up(event: KeyEvent) {
+  session.release_hurry(:key(event.code))
+
+  // During play, Space is always the jump, even if one of the scoreboard's buttons has the focus.
   if event.code != "Space" or session.phase != :playing { return }
   event.prevent_default()
   session.release(:space)
@@ -43,7 +47,7 @@ pub fn key_up(event: KeyEvent) {
 fn available() -> List<Command<Shortcut>> {
   commands.filter(command => match command.id {
     :take_back => session.can_go_back
-    :pause => session.phase == :playing
+    :hurry | :pause => session.phase == :playing
     :start_over => session.phase != :title
     :mute => true
   })

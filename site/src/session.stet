@@ -1,4 +1,4 @@
-// The page's state: which screen is showing, the game on the river, and the one button.
+// The page's state: which screen is showing, the game on the river, and the buttons that are held.
 import storage
 import ./attempt { Attempt, Stretch }
 import ./autopilot { Autopilot }
@@ -49,6 +49,7 @@ fn cut_to(next_phase: Phase) {
   @drawn_facing = @game.facing()
   @coach = Coach(@game.time)
   @held_button = none
+  @hurry_buttons = []
 }
 
 pub fn play(chosen: Level) {
@@ -62,6 +63,7 @@ pub fn show_title() { open(:title, :first_thaw) }
 pub fn pause() {
   if @phase != :playing { return }
   call_off()
+  @hurry_buttons = []
   @phase = :paused
 }
 
@@ -84,6 +86,7 @@ task finish {
   (played, stars) = (@level, stars_for(@attempt, @level))
   if stars > @progress.best(played) { @saved.change(it => it.add(played, stars)) }
   await sleep(1.2s)
+  @hurry_buttons = []
   @phase = :finished
 }
 
@@ -94,7 +97,7 @@ task repeat_demo {
   show_title()
 }
 
-pub type Button = space | pointer(id: Int)
+pub type Button = space | key(code: Text) | pointer(id: Int)
 
 // Only the button that began a jump can end it, so a second finger does no harm.
 var held_button: Button? = none
@@ -122,11 +125,36 @@ fn call_off() {
   @attempt.relax()
 }
 
+// Hurry lasts as long as any of these is down.
+var hurry_buttons = List<Button>()
+pub live is_hurry_held = not @hurry_buttons.is_empty()
+
+pub fn press_hurry(button: Button) {
+  if @phase != :playing { return }
+  @hurry_buttons.push(button)
+  @attempt.wake()
+}
+
+pub fn release_hurry(button: Button) { @hurry_buttons.retain(other => other != button) }
+
+const hurried_steps = 3
+
 pub fn tick(elapsed: F64) {
   if @phase == :paused { return }
 
   // A hidden tab gets no frames, so a long gap counts as a short one.
   seconds = elapsed.clamp(0.0, longest_step)
+
+  // Hurrying takes more steps and not longer ones, so the game goes just as it would have. A jump
+  // can begin in any of them, and has the usual one step a frame from there until she's down.
+  for _ in 0..hurried_steps {
+    was_jumping = @game.is_jumping()
+    step(seconds)
+    if not @is_hurry_held or was_jumping or @game.is_jumping() { break }
+  }
+}
+
+fn step(seconds: F64) {
   if @phase == :title { @demo_pilot.play(edit @attempt, seconds) }
   @attempt.advance(seconds)
 

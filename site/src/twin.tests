@@ -20,13 +20,16 @@ pub fn Twin.new(
   height: Int = 772,
   has_touch: Bool = false,
   pixel_ratio: F64 = 1.0,
+  frame_rate: Int = 20,
 ) -> Twin {
   tab = open_blank_tab()
   if has_touch { tab.add_touch_screen() }
   tab.resize(width, height, pixel_ratio: pixel_ratio)
-  tab.set_frame_rate(20)
+  tab.set_frame_rate(frame_rate)
   tab.visit("/")
-  wait(50ms)
+
+  // The game starts on a frame, so that its first step is as long as the rest.
+  wait(Duration.from_ms(1000 / frame_rate))
   tab.click(css("#river-{level.number()}"))
   Twin {
     tab,
@@ -41,6 +44,12 @@ pub fn pass(edit twin: Twin, frames: Int) {
   wait(50ms * frames)
 }
 
+// The same with Hurry held, when each of the page's frames should be three of the twin's.
+pub fn pass_hurried(edit twin: Twin, frames: Int) {
+  for _ in 0..3 * frames { twin.game.advance(0.05) }
+  wait(50ms * frames)
+}
+
 pub fn press(edit twin: Twin) {
   twin.tab.key_down("space")
   twin.at_last_press = twin.game
@@ -50,6 +59,12 @@ pub fn press(edit twin: Twin) {
 pub fn release(edit twin: Twin) {
   twin.tab.key_up("space")
   twin.game.release()
+}
+
+pub fn hold_for(edit twin: Twin, frames: Int) {
+  press(edit twin)
+  pass(edit twin, frames)
+  release(edit twin)
 }
 
 pub fn color_at(twin: Twin, place: Vec) -> TestColor {

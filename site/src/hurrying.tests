@@ -1,0 +1,161 @@
+// Hurry, on the page. Most of these play a game twice, with it and without, and compare pictures.
+import test_tabs { TestColor, css, wait }
+import ./attempt { is_aimed_at_water }
+import ./game { Game }
+import ./level { Level }
+import ./twin {
+  Twin, color_at, figures, hold_for, is_fur, pass, pass_hurried, pass_until, play_until, press,
+  release, rim_colors,
+}
+
+with test_tabs
+
+// The page's picture of the twin's ice and fox. Two pages only agree if they're at the same step.
+fn picture(twin: Twin) -> List<TestColor> {
+  expect is_fur(color_at(twin, twin.game.place()))
+  rim_colors(twin)
+}
+
+// The picture on a page that was left alone for this many frames.
+fn picture_after_waiting(frames: Int, level: Level = :first_thaw) -> List<TestColor> {
+  var twin = Twin(level: level, width: 480, height: 400)
+  pass(edit twin, frames)
+  seen = picture(twin)
+  twin.tab.close()
+  seen
+}
+
+test "the pictures that these tests compare tell one frame from the next" {
+  expect picture_after_waiting(20) != picture_after_waiting(21)
+}
+
+test "two seconds of Hurry leave the ice and the fox where six seconds of waiting do" {
+  set_time_limit(180s)
+  rate = each(20, 60)
+  pictures = [false, true].map(is_hurried => {
+    var twin = Twin(level: :last_ice, width: 480, height: 400, frame_rate: rate)
+    if is_hurried { twin.tab.key_down("f") }
+    wait(if is_hurried { 2s } else { 6s })
+
+    // A test's frames are a whole number of milliseconds apart.
+    millis = 1000 / rate
+    for _ in 0..6000 / millis { twin.game.advance(F64(millis) / 1000.0) }
+    seen = picture(twin)
+    twin.tab.close()
+    seen
+  })
+
+  expect pictures[0] == pictures[1]
+}
+
+test "a jump and its flight take their usual time, and Hurry then goes on" {
+  set_time_limit(120s)
+  pictures = [false, true].map(is_hurried => {
+    var twin = Twin(width: 480, height: 400)
+    if is_hurried { twin.tab.key_down("f") }
+
+    // After 1.25 seconds she's at full stretch, which is 240 units.
+    hold_for(edit twin, 25)
+    expect twin.game.fox is :leaping(leap) and (leap.to - leap.from).length().is_near(240.0, 15.0)
+    pass_until(edit twin, game => game.fox is not :leaping(_))
+    if is_hurried { pass_hurried(edit twin, 20) } else { pass(edit twin, 60) }
+    seen = picture(twin)
+    twin.tab.close()
+    seen
+  })
+
+  expect pictures[0] == pictures[1]
+}
+
+test "a press that waits for her to be ready slows the game in the very step that she is" {
+  set_time_limit(120s)
+  head_start = each(0..3)
+  pictures = [false, true].map(is_hurried => {
+    var twin = Twin(width: 480, height: 400)
+    press(edit twin)
+    pass_until(edit twin, is_aimed_at_water)
+    release(edit twin)
+    pass_until(edit twin, game => game.fox is :swimming(_))
+    pass(edit twin, head_start)
+
+    twin.tab.key_down("space")
+    if is_hurried { twin.tab.key_down("f") }
+    var steps = 0
+    while not twin.game.can_leap() {
+      twin.game.advance(0.05)
+      steps += 1
+    }
+
+    wait(50ms * if is_hurried { steps.ceil_div(3) } else { steps })
+    twin.game.gather()
+    pass(edit twin, 12)
+    seen = picture(twin)
+    twin.tab.close()
+    seen
+  })
+
+  expect pictures[0] == pictures[1]
+}
+
+test "letting go, pausing, looking away, taking back or starting over ends Hurry" {
+  set_time_limit(180s)
+  cause = each("letting go", "pausing", "looking away", "taking back", "starting over")
+  expected = picture_after_waiting(20)
+  var twin = Twin(width: 480, height: 400)
+  tab = twin.tab
+  tab.key_down("f")
+  match cause {
+    "letting go" => tab.key_up("f")
+    "pausing" => tab.press("escape")
+    "looking away" => {
+      tab.hide()
+      tab.show()
+    }
+    "taking back" => {
+      hold_for(edit twin, 12)
+      tab.press("z")
+      twin.game = twin.at_last_press
+      for _ in 0..2 { hold_for(edit twin, 0) }
+    }
+    else => tab.press("r")
+  }
+
+  if cause is "pausing" | "looking away" { tab.click("Carry on") }
+  if cause != "letting go" { tab.key_repeat("f") }
+  pass(edit twin, 20)
+  expect picture(twin) == expected
+}
+
+test "Hurry sets a river going that was standing still, and hurries it" {
+  expected = picture_after_waiting(30)
+  var twin = Twin(width: 480, height: 400)
+  hold_for(edit twin, 12)
+  twin.tab.press("z")
+  twin.game = twin.at_last_press
+  wait(1s)
+  twin.tab.key_down("f")
+  pass_hurried(edit twin, 10)
+  expect picture(twin) == expected
+}
+
+test "starting afresh forgets what was taken back, and Hurry costs no star" {
+  set_time_limit(180s)
+  var twin = Twin(width: 480, height: 400)
+  tab = twin.tab
+  hold_for(edit twin, 12)
+  tab.press("z")
+  tab.press("r")
+  twin.game = Level.first_thaw.start()
+  play_until(edit twin, game => game.fox is :trotting(way) and way.bank == :home)
+  tab.key_down("f")
+  wait(3s)
+  expect tab.texts(css("#summary")) == ["It took 8 leaps and 0 swims."]
+  expect tab.stored(:local, "records") == `{"stars":{"first_thaw":3}}`
+}
+
+test "the pause dialog lists the keys for Take back and Hurry" {
+  tab = Twin().tab
+  tab.click("Pause")
+  expect tab.texts(css(".keys dt"))[..2] == ["Take back", "Hurry (hold)"]
+  expect tab.texts(css(".keys dd"))[..2] == ["Z", "F"]
+}
