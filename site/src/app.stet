@@ -1,6 +1,7 @@
 // Every Landing Cracks It: a fox fetches her cubs across a river as the ice breaks up.
 import browser
 import ./dialogs { EndDialog, PauseDialog }
+import ./dock { Dock }
 import ./keys
 import ./paint/light { light_of }
 import ./paint/scene { Painter, Setting }
@@ -24,7 +25,12 @@ fn animate(canvas: HTMLCanvasElement) {
 view Page() {
   <main class="dark" on.keydown={keys.key_down(event)} on.keyup={keys.key_up(event)}>
     <River/>
-    if session.phase == :title { <Title/> } else { <Scoreboard/> }
+    if session.phase == :title {
+      <Title/>
+    } else {
+      <Scoreboard/>
+      <Dock/>
+    }
     if session.phase == :paused { <PauseDialog/> }
     if session.phase == :finished and session.ending is some(ending) {
       <EndDialog ending={ending}/>

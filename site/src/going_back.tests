@@ -3,7 +3,8 @@ import test_tabs { BrowserTab, css, open_blank_tab, wait }
 import ./attempt { is_aimed_at_water }
 import ./level { Level }
 import ./twin {
-  Twin, color_at, figures, hold_for, is_fur, pass, pass_until, play_until, press, release, rim_colors,
+  Twin, color_at, figures, hold_for, is_fur, pass, pass_until, play_until, press, release,
+  rim_colors,
 }
 
 with test_tabs

@@ -1,7 +1,6 @@
 // Hurry, on the page. Most of these play a game twice, with it and without, and compare pictures.
 import test_tabs { TestColor, css, wait }
 import ./attempt { is_aimed_at_water }
-import ./game { Game }
 import ./level { Level }
 import ./twin {
   Twin, color_at, figures, hold_for, is_fur, pass, pass_hurried, pass_until, play_until, press,
@@ -11,13 +10,13 @@ import ./twin {
 with test_tabs
 
 // The page's picture of the twin's ice and fox. Two pages only agree if they're at the same step.
-fn picture(twin: Twin) -> List<TestColor> {
+pub fn picture(twin: Twin) -> List<TestColor> {
   expect is_fur(color_at(twin, twin.game.place()))
   rim_colors(twin)
 }
 
 // The picture on a page that was left alone for this many frames.
-fn picture_after_waiting(frames: Int, level: Level = :first_thaw) -> List<TestColor> {
+pub fn picture_after_waiting(frames: Int, level: Level = :first_thaw) -> List<TestColor> {
   var twin = Twin(level: level, width: 480, height: 400)
   pass(edit twin, frames)
   seen = picture(twin)

@@ -53,22 +53,6 @@ dd small { color: var(--mist); font-weight: 400 }
 .tools { display: flex; pointer-events: auto }
 .tools button { color: var(--frost) }
 
-.advice {
-  position: absolute;
-  inset: auto 10px 8px;
-  width: fit-content;
-  margin: 0 auto;
-  padding: 6px 16px;
-  border-radius: 16px;
-  background: var(--glass);
-  font-size: 0.95rem;
-  line-height: 1.3;
-  text-align: center;
-  pointer-events: none;
-}
-
-.advice:empty { opacity: 0 }
-
 @media (width < 1050px) {
   .cubs li { padding: 5px }
   .cub-name { position: absolute; clip-path: inset(50%) }
@@ -82,5 +66,5 @@ dd small { color: var(--mist); font-weight: 400 }
   .cubs li { padding: 4px; font-size: 0.75rem }
   dl { gap: 8px }
   dt { font-size: 0.58rem }
-  dd, .advice { font-size: 0.85rem }
+  dd { font-size: 0.85rem }
 }

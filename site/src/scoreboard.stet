@@ -1,4 +1,4 @@
-// The figures along the top of the screen, and the advice at its foot.
+// The figures along the top of the screen.
 import icons { Icon }
 import ./sound
 import ./family { Member, Whereabouts }
@@ -47,7 +47,6 @@ pub view Scoreboard() {
       </button>
     </div>
   </header>
-  <p class="advice" role="status">{session.advice}</p>
 }
 
 view CubChip(member: Member) {

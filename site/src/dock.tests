@@ -1,0 +1,127 @@
+import test_tabs { BrowserTab, css, wait }
+import ./hurrying { picture, picture_after_waiting }
+import ./twin { Twin, figures, hold_for, pass, pass_hurried, pass_until, play_until, river }
+
+with test_tabs
+
+fn is_lit(tab: BrowserTab) -> Bool { tab.attribute("Hurry", "aria-pressed") == "true" }
+
+test "one finger hurries while another jumps, and looking away ends it" {
+  set_time_limit(120s)
+  pictures = [false, true].map(is_hurried => {
+    var twin = Twin(level: :last_ice, width: 320, height: 568, has_touch: true)
+    tab = twin.tab
+    if is_hurried { tab.finger_down("Hurry", 20, 20) }
+    if is_hurried { pass_hurried(edit twin, 4) } else { pass(edit twin, 12) }
+    expect is_lit(tab) == is_hurried
+
+    tab.finger_down(river(), 100, 300, finger: 2)
+    twin.game.gather()
+    pass(edit twin, 12)
+    tab.finger_up(finger: 2)
+    twin.game.release()
+    pass_until(edit twin, game => game.fox is not :leaping(_))
+    if is_hurried { pass_hurried(edit twin, 20) } else { pass(edit twin, 60) }
+    expect figures(tab)[1] == "1 / 50" and is_lit(tab) == is_hurried
+
+    tab.hide()
+    tab.show()
+    expect not is_lit(tab)
+    if is_hurried { tab.finger_up() }
+    tab.click("Carry on")
+    pass(edit twin, 20)
+    expect not is_lit(tab)
+    seen = picture(twin)
+    tab.close()
+    seen
+  })
+
+  expect pictures[0] == pictures[1]
+}
+
+test "Hurry's button is lit until whatever holds it lets go, wherever that is" {
+  set_time_limit(120s)
+  tab = Twin(width: 480, height: 400, has_touch: true).tab
+  tab.point_at("Hurry", 20, 20)
+  tab.pointer_down()
+  tab.point_at(river(), 200, 200)
+  expect is_lit(tab)
+  tab.pointer_up()
+  expect not is_lit(tab)
+
+  tab.focus("Hurry")
+  tab.key_down("enter")
+  expect is_lit(tab)
+  tab.key_up("enter")
+  expect not is_lit(tab)
+
+  // Two can hold it at once.
+  tab.finger_down("Hurry", 20, 20)
+  tab.key_down("f")
+  tab.key_up("f")
+  tab.finger_move(river(), 200, 200)
+  expect is_lit(tab)
+  tab.key_down("f")
+  tab.cancel_touch()
+  expect is_lit(tab)
+  tab.key_up("f")
+  expect not is_lit(tab) and figures(tab)[1] == "0 / 8"
+}
+
+test "neither button gathers a jump or turns her, even when Take back is grayed" {
+  expected = picture_after_waiting(20)
+  var twin = Twin(width: 480, height: 400, has_touch: true)
+  tab = twin.tab
+  expect tab.is_disabled("Take back")
+  tab.click("Hurry")
+
+  // A test can't aim at a grayed button, so this goes by its place on the page.
+  button = tab.bounding_box("Take back")
+  tab.finger_down(css("main"), button.x + 20.0, button.y + 20.0)
+  pass(edit twin, 12)
+  tab.finger_up()
+  pass(edit twin, 8)
+  expect picture(twin) == expected and figures(tab)[1] == "0 / 8"
+
+  // She's still turning the way that her twin is, so the same hold makes the same leap.
+  hold_for(edit twin, 12)
+  pass_until(edit twin, game => game.can_leap())
+  _ = picture(twin)
+}
+
+test "Take back's button takes back one leap, however it's pressed" {
+  set_time_limit(180s)
+  var twin = Twin(width: 480, height: 400, has_touch: true)
+  tab = twin.tab
+  play_until(edit twin, game => game.leaps == 5)
+
+  // Neither a touch that's canceled nor one that slides off is a press.
+  tab.finger_down("Take back", 20, 20)
+  tab.cancel_touch()
+  tab.finger_down("Take back", 20, 20)
+  tab.finger_move(river(), 200, 200)
+  tab.finger_up()
+  expect figures(tab)[1] == "5 / 8"
+
+  tab.click("Take back")
+  expect figures(tab)[1] == "4 / 8"
+  tab.tap("Take back")
+  expect figures(tab)[1] == "3 / 8"
+
+  // It ends the Hurry or the jump that another finger is holding.
+  for (held, left) in [("Hurry", 2), (river(), 1)] {
+    tab.finger_down(held, 30, 30)
+    wait(600ms)
+    tab.finger_down("Take back", 20, 20, finger: 2)
+    tab.finger_up(finger: 2)
+    expect not is_lit(tab)
+    tab.finger_up()
+    expect figures(tab)[1] == "{left} / 8" and tab.has_text(css(".advice"), "stands still")
+  }
+
+  // The button is grayed while it has the focus, and the keys still work.
+  tab.press_in("Take back", "enter")
+  expect figures(tab)[1] == "0 / 8" and tab.is_disabled("Take back")
+  hold_for(edit twin, 12)
+  expect figures(tab)[1] == "1 / 8"
+}
