@@ -29,9 +29,19 @@ li { margin: 0 }
 .fragile { background: #a9d6ec }
 .thin { background: #4d7396 }
 
-.keys { margin-top: 18px; color: var(--mist); font-size: 0.85rem; text-align: left }
+.keys {
+  display: flex;
+  flex-flow: row wrap;
+  justify-content: center;
+  gap: 6px 16px;
+  margin-top: 18px;
+  color: var(--mist);
+  font-size: 0.85rem;
+}
 
-@media (hover: none) and (pointer: coarse), (height < 560px) { .keys { display: none } }
+.keys :global(div) { gap: 6px; padding: 0; border: 0 }
+
+@media (hover: none) and (pointer: coarse) { .keys { display: none } }
 
 .feats { display: grid; grid-template-columns: repeat(3, 1fr); gap: 8px; font-size: 0.85rem }
 .feats li { display: grid; place-items: start center; align-content: start; gap: 6px; color: #8ba3ba }
@@ -52,3 +62,20 @@ li { margin: 0 }
 .choices button:first-child:nth-last-child(odd) { grid-column: 1 / -1 }
 .choices button:not(.primary) { border-color: rgb(255 255 255 / 0.14); background: rgb(255 255 255 / 0.07) }
 .choices button:not(.primary):hover { background: rgb(255 255 255 / 0.14) }
+
+/* On a small screen it all closes up, so that the five choices show without scrolling. */
+@media (width < 420px), (height < 560px) {
+  .panel { padding: 14px; font-size: 0.85rem }
+  h2 { font-size: 1.5rem }
+  p, .legend, .keys, .feats, .choices { margin-block: 10px 0 }
+  p { line-height: 1.35 }
+  .legend { gap: 4px }
+  .choices button { padding-inline: 6px }
+}
+
+@media (width >= 540px) and (height < 560px) {
+  .panel { width: min(640px, calc(100vw - 24px)) }
+  .legend { display: flex; flex-wrap: wrap; justify-content: center; gap: 4px 16px }
+  .choices { display: flex }
+  .choices button { flex: auto }
+}

@@ -101,6 +101,25 @@ test "with no leap to take back, Z leaves a jump and a dialog alone, and no dial
   expect leaps(twin) == "0 / 8" and not tab.is_visible("Paused")
 }
 
+test "all five choices and both keys show in the pause dialog, without scrolling" {
+  var twin = Twin(width: 480, height: 400)
+  hold_for(edit twin, 12)
+  tab = twin.tab
+  tab.click("Pause")
+  tab.set_frame_rate(1)
+  wait(1s)
+  for (width, height) in [(320, 568), (375, 553), (420, 560), (568, 320), (800, 360), (900, 560)] {
+    tab.resize(width, height)
+    panel = tab.bounding_box(css("dialog"))
+    parts = tab.bounding_boxes(css("dialog h2, dialog dt, dialog button"))
+    expect parts.size == 11
+    for part in parts {
+      expect panel.x <= part.x and part.x + part.width <= panel.x + panel.width
+      expect panel.y <= part.y and part.y + part.height <= panel.y + panel.height
+    }
+  }
+}
+
 test "Z does nothing to the game behind the title" {
   tab = open_blank_tab()
   tab.resize(480, 400)
