@@ -44,6 +44,8 @@ pub fn Camera.to_screen(self, place: Vec) -> Vec {
   @origin + place.rotate(direction(@angle)) * @scale
 }
 
+pub fn Camera.is_tall(self) -> Bool { @angle != 0.0 }
+
 // The direction on the river that's down on the screen. Shadows fall that way.
 pub fn Camera.down(self) -> Vec { vec(0, 1).rotate(direction(-@angle)) }
 

@@ -35,12 +35,31 @@ pub fn paint_capacities(pen: Pen, camera: Camera, game: Game, outlook: Forecast?
   }
 }
 
+fn name_line_height(camera: Camera) -> F64 { max(14.0 * camera.scale, 11.0) }
+
+// The longest name is under this many pixels wide, in the smallest type.
+const name_width = 58.0
+
+// The middle of a cub's two lines. Type stops shrinking before the river does, so on a short, wide
+// screen there's no room for them between the cubs, and they go inland.
+fn name_place(camera: Camera, game: Game, index: Int) -> Vec {
+  cub = waiting_place(game, index)
+  back_of_bank = camera.to_screen(vec(game.river.half_width + 80.0, 0))
+  is_cramped = not camera.is_tall() and camera.scale < 0.6
+  if is_cramped and back_of_bank.x + name_width <= camera.size.x {
+    return camera.to_screen(cub + vec(26, 0)) + vec(name_width / 2.0, 0)
+  }
+
+  above = camera.to_screen(cub + vec(6, 0) - camera.down() * 22.0)
+  vec(min(above.x, camera.size.x - name_width / 2.0), above.y - name_line_height(camera))
+}
+
 pub fn paint_cub_names(pen: Pen, camera: Camera, game: Game, snow: Str) {
   pen.font = "700 {max(12.0 * camera.scale, 10.0).to_fixed(0)}px {typeface}"
-  gap = max(14.0 * camera.scale, 11.0)
+  gap = name_line_height(camera)
   for i, member in game.family.members {
     if member.whereabouts != :waiting { continue }
-    place = camera.to_screen(waiting_place(game, i) + vec(12, 0) - camera.down() * 36.0)
+    place = name_place(camera, game, i)
     write(pen, member.cub.title, place - vec(0, gap / 2.0), "#3d2c33", halo: snow)
     write(pen, "{member.cub.kilos} kg", place + vec(0, gap / 2.0), "#8c3d10", halo: snow)
   }

@@ -1,6 +1,8 @@
+import test_tabs { BoundingBox }
 import ../floe { slab }
 import ../forecast { forecast }
 import ../game { aiming_at, spare_floe }
+import ../level { Level }
 
 test "the tag gives her piece's capacity, and not the whole floe's" {
   // The crack passes 2 units beside her, so she keeps 82 by 100, or 32 by 60.
@@ -16,4 +18,35 @@ test "floes are numbered, apart from scraps and the one that she's aiming at" {
   ])
   expect capacity_labels(game, none).map(label => label.words) == ["16", "6", "25"]
   expect capacity_labels(game, forecast(game)).map(label => label.place.y) == [-99.0, 250.0]
+}
+
+fn box_around(middle: Vec, size: Vec) -> BoundingBox {
+  BoundingBox {
+    x: middle.x - size.x / 2.0,
+    y: middle.y - size.y / 2.0,
+    width: size.x,
+    height: size.y,
+  }
+}
+
+test "on a phone, each cub's name is on the screen, below the scoreboard and off every cub" {
+  game = each(Level.all).start()
+  for (width, height) in [
+    (320, 500), (320, 568), (375, 553), (390, 844), (480, 400), (568, 320), (667, 375), (800, 360),
+  ] {
+    camera = Camera(vec(F64(width), F64(height)), game.river)
+
+    // The largest cub is 48 units long and 22 wide, hops by 5, and faces across the river.
+    body = if camera.is_tall() { vec(22, 54) } else { vec(48, 32) }
+    cubs = List.filled_by(game.family.members.size, i => {
+      box_around(camera.to_screen(waiting_place(game, i)), body * camera.scale)
+    })
+
+    // A letter is under 7 pixels wide, and the scoreboard is 54 high.
+    for i, member in game.family.members {
+      name = box_around(name_place(camera, game, i), vec(7.0 * F64(member.cub.title.size), 22))
+      expect name.y >= 54.0 and name.x >= 0.0 and name.x + name.width <= F64(width)
+      expect not cubs.any(cub => cub.overlaps(name))
+    }
+  }
 }
