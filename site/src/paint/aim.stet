@@ -2,11 +2,12 @@
 import browser
 import ./floes { on_floe, trace_outline }
 import ./foxes { waiting_place }
+import ./labels { Label }
 import ./pen { Pen, fill, fill_circle, placed, stroke, stroke_circle, stroke_line }
 import ../forecast { Forecast, Split }
 import ../fox
 import ../game { Game }
-import ../plane { Vec, direction, vec }
+import ../plane { Vec, direction, distance, vec }
 
 pub const safe_color = "#17b877"
 pub const unsafe_color = "#f2465a"
@@ -23,12 +24,14 @@ pub fn paint_split(pen: Pen, game: Game, split: Split, is_safe: Bool) {
   })
 }
 
-// A row of dots as long as her longest leap. They're lit as far as she'd go.
-pub fn paint_sightline(pen: Pen, game: Game) {
+// A row of dots as long as her longest leap. They're lit as far as she'd go, and leave a gap for
+// a floe's number.
+pub fn paint_sightline(pen: Pen, game: Game, numbers: [Label]) {
   reach = fox.reach_after(game.held_seconds else 0.0)
   for dot in 3..=15 {
     along = fox.longest_leap * F64(dot) / 15.0
     place = game.place() + direction(game.facing()) * along
+    if numbers.any(number => distance(place, number.place) < number.radius + 4.0) { continue }
     if along <= reach {
       fill_circle(pen, place, 4.0, "#8a3c0c")
       fill_circle(pen, place, 3.0, "#ffc163")

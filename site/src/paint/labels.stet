@@ -4,34 +4,55 @@ import ./camera { Camera, top_inset }
 import ./foxes { waiting_place }
 import ./pen { Pen, fill }
 import ../family { fox_kilos }
+import ../floe { Floe }
 import ../forecast { Forecast }
 import ../game { Game }
-import ../plane { Vec, vec }
+import ../plane { Vec, direction, vec }
 
 const typeface = "ui-rounded, system-ui, sans-serif"
 
-data Label { words: Text, place: Vec, is_on_dark_ice: Bool }
+// A floe's number, which fits within `radius` of its place. Both are in the river's units.
+pub data Label { words: Text, place: Vec, radius: F64, is_on_dark_ice: Bool, is_ridden: Bool }
 
-// Each floe that could bear her alone says how many kilograms it bears. The floes that she's on and
-// aiming at don't, since the number would be covered up.
-fn capacity_labels(game: Game, outlook: Forecast?) -> List<Label> {
+fn number_size(camera: Camera) -> F64 { max(15.0 * camera.scale, 11.0) }
+
+// Each floe that could bear her alone says how many kilograms it bears. Another floe that she's
+// aiming at doesn't, since the number would be covered up.
+pub fn capacity_labels(camera: Camera, game: Game, outlook: Forecast?) -> List<Label> {
   ridden = if game.fox is :riding(perch) { perch.footing.floe } else { none }
   target = if outlook?.landing is some(:ice(split)) { split.footing.floe } else { none }
+  radius = 0.8 * number_size(camera) / camera.scale
   var labels = List<Label>()
   for i, floe in game.ice.floes {
-    if i == ridden or i == target or not floe.bears(fox_kilos) { continue }
+    is_ridden = i == ridden
+    if (i == target and not is_ridden) or not floe.bears(fox_kilos) { continue }
+    place = if is_ridden { beside_fox(floe, game.facing(), radius) } else { floe.motion.position }
     is_on_dark_ice = not floe.bears(game.family.load())
-    labels.push(Label { words: "{floe.capacity()}", place: floe.motion.position, is_on_dark_ice })
+    labels.push(Label { words: "{floe.capacity()}", place, radius, is_on_dark_ice, is_ridden })
   }
 
   labels
 }
 
-pub fn paint_capacities(pen: Pen, camera: Camera, game: Game, outlook: Forecast?) {
-  pen.font = "700 {max(15.0 * camera.scale, 11.0).to_fixed(0)}px {typeface}"
-  for label in capacity_labels(game, outlook) {
+// From her spine to the outside of a hind paw.
+const fox_half_width = 12.0
+
+// She lies across the middle of her floe, so its number goes on whichever side has more ice.
+fn beside_fox(floe: Floe, facing: F64, radius: F64) -> Vec {
+  across = direction(facing - floe.motion.angle).perpendicular()
+  furthest = floe.hull.max_by(corner => corner.dot(across).abs()) else panic("a floe has corners")
+  side = if furthest.dot(across) < 0.0 { -across } else { across }
+  floe.to_river(floe.center + side * (fox_half_width + radius))
+}
+
+pub fn paint_capacities(pen: Pen, camera: Camera, labels: [Label]) {
+  pen.font = "700 {number_size(camera).to_fixed(0)}px {typeface}"
+  for label in labels {
     color = if label.is_on_dark_ice { "#d7eefc" } else { "#2f628c" }
-    write(pen, label.words, camera.to_screen(label.place), color)
+
+    // On a small floe, a number that's beside her can hang over the water.
+    halo = if label.is_ridden { "#f3f9fd" } else { none }
+    write(pen, label.words, camera.to_screen(label.place), color, halo: halo)
   }
 }
 

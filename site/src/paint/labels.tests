@@ -16,8 +16,23 @@ test "floes are numbered, apart from scraps and the one that she's aiming at" {
   game = aiming_at(vec(0, 0), [
     slab(80, 80, vec(0, 0)), slab(50, 50, vec(0, -99)), slab(40, 50, vec(0, 99)), spare_floe(),
   ])
-  expect capacity_labels(game, none).map(label => label.words) == ["16", "6", "25"]
-  expect capacity_labels(game, forecast(game)).map(label => label.place.y) == [-99.0, 250.0]
+  camera = Camera(vec(800, 600), game.river)
+  expect capacity_labels(camera, game, none).map(label => label.words) == ["16", "6", "25"]
+  expect capacity_labels(camera, game, forecast(game)).map(label => label.place.y) == [-99.0, 250.0]
+}
+
+test "the floe that she rides has its number beside her, even while she aims at it" {
+  var game = aiming_at(vec(0, 0), [slab(200, 200, vec(0, -80))])
+  game.release()
+  for _ in 0..20 { game.advance(0.05) }
+  game.gather()
+  for _ in 0..5 { game.advance(0.05) }
+  expect forecast(game)?.landing is some(:ice(split)) and split.footing.floe == 0
+
+  camera = Camera(each(vec(1280, 720), vec(320, 568)), game.river)
+  label = capacity_labels(camera, game, forecast(game))[0]
+  expect label.is_ridden and label.words == "{game.ice.floes[0].capacity()}"
+  expect (label.place - game.place()).cross(direction(game.facing())).abs() > label.radius + 10.0
 }
 
 fn box_around(middle: Vec, size: Vec) -> BoundingBox {

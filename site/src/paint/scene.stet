@@ -67,13 +67,14 @@ pub fn Painter.paint(self, game: Game, fox_facing: F64, flourishes: [Flourish]) 
   paint_river(pen, setting, game, outlook)
 
   use_pixels(pen, setting.density)
-  labels.paint_capacities(pen, camera, game, outlook)
+  numbers = labels.capacity_labels(camera, game, outlook)
+  labels.paint_capacities(pen, camera, numbers)
   labels.paint_cub_names(pen, camera, game, setting.light.snow)
 
   look_through(pen, camera, setting.density)
   for flourish in flourishes { paint_flourish(pen, camera, flourish) }
   foxes.paint_cubs(pen, camera, game)
-  if game.can_leap() { aim.paint_sightline(pen, game) }
+  if game.can_leap() { aim.paint_sightline(pen, game, numbers) }
   if game.fox is not :swimming(_) { foxes.paint_fox(pen, camera, game, fox_facing) }
   if outlook is some(it) { aim.paint_mark(pen, game, it) }
 

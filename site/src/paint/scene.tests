@@ -234,3 +234,50 @@ test "each floe that bears her has dark writing across its middle" {
     expect across.any(place => color_at(twin, place).g < 150)
   }
 }
+
+fn is_ink(color: TestColor) -> Bool { color.r < 110 and color.g < 150 and 120 < color.b < 180 }
+
+fn numbers_on(twin: Twin) -> List<labels.Label> {
+  labels.capacity_labels(Camera(twin.window, twin.game.river), twin.game, forecast(twin.game))
+}
+
+test "the floe that she rides has a number, which she doesn't cover" {
+  set_time_limit(180s)
+  var twin = open_river(screen: each(Screen.all))
+  for leaps in 1..=3 {
+    play_until(edit twin, game => game.leaps == leaps and game.fox is :riding(_))
+    pass(edit twin, 30)
+    number = numbers_on(twin).first_where(it => it.is_ridden) else panic("it has no number")
+    colors = [0.2, 0.4, 0.6, 0.8]
+      .flat_map(share => around(number.place, number.radius * share))
+      .map(place => color_at(twin, place))
+    expect colors.any(is_ink) and not colors.any(is_fur)
+    expect is_fur(color_at(twin, twin.game.place()))
+  }
+}
+
+// The places of her lit dots that are right on the middle of some floe.
+fn lit_dots_on_numbers(game: Game) -> List<Vec> {
+  reach = forecast(game).map(it => distance(game.place(), it.mark)) else 0.0
+  target = if forecast(game)?.landing is some(:ice(split)) { split.footing.floe } else { none }
+  var places = List<Vec>()
+  for i, floe in game.ice.floes {
+    for dot in 3..=15 {
+      place = game.place() + direction(game.facing()) * 16.0 * F64(dot)
+      is_lit = 16.0 * F64(dot) < reach - 15.0
+      if is_lit and i != target and floe.bears(6) and distance(place, floe.motion.position) < 9.0 {
+        places.push(place)
+      }
+    }
+  }
+
+  places
+}
+
+test "her dots leave a gap for a floe's number" {
+  set_time_limit(180s)
+  var twin = open_river(screen: each(Screen.all))
+  press(edit twin)
+  pass_until(edit twin, game => not lit_dots_on_numbers(game).is_empty())
+  for place in lit_dots_on_numbers(twin.game) { expect not is_amber(color_at(twin, place)) }
+}
