@@ -42,6 +42,8 @@ A floe's outline has whole-number corners, so its area is exact, and so is the a
 
 **Proved**
 
+These are about play as it goes forward.
+
 - A split makes exactly two closed outlines, whose areas add up to the original's. Each has some area, so each is smaller than the whole. A split leaves every other floe alone, so the river always has the area of ice that it began with.
 - Any point of the original is on just one of the two pieces. She's left on the piece that her paws are on.
 - Whenever she rides a floe, her paws are on it, and it's large enough for her and any cub that she carries. After a crack, she stays dry exactly when her piece is that large.
@@ -53,8 +55,16 @@ A floe's outline has whole-number corners, so its area is exact, and so is the a
 - Only a leap gets her across: a swim or a trot ends on the bank that it set out for.
 - She only takes a cub up on the far bank, and only lets go of it once it's home. The number of cubs that are home never falls, and only rises when she trots home carrying one.
 - A game only ends when she's at rest on a bank. There it's won exactly when every cub is home. Otherwise it's lost exactly when she has had three swims, or no floe could bear her with the heaviest cub that's still away.
-- Only a win earns stars: one, another for no swims, and another for keeping to par. Recording a game never takes away a star.
+- Only a win earns stars: one, another for no swims with nothing taken back, and another for keeping to par. Recording a game never takes away a star.
 - A frame that takes no time changes nothing in the game.
+
+And these are about going back.
+
+- The game is kept as it was when she began to gather each leap, and nothing is kept for a tap or a called-off jump. Take back restores exactly the last one kept, and leaves the earlier ones as they were.
+- Back to the den restores the first one that has as many cubs home as the last. That she's at the den then is only tested.
+- Afterwards she's free to leap, with nothing gathered, and the river has the area of ice that it began with. If she's on a floe, it's under her paws and bears her load.
+- With no leap, or after a win, going back changes nothing. Otherwise the game is left still, and no frame moves a game that's still.
+- Each leap that's taken back leaves the count of leaps, and joins the count of those taken back.
 
 **Checked as it runs**
 
@@ -72,8 +82,12 @@ The proofs take these on trust.
 - Where she is as she trots and swims. The proofs only know which bank she's at or making for. The tests see that she trots on land, swims in water, and gets there.
 - That she turns, and fetches the nearest cub.
 - The current and the jostling, which keep the ice in the pool.
+- Going back gives the same game as playing again from the start without what was taken back. That's tested on generated sequences of presses, waits and trips.
+- Hurry. It takes the usual step up to three times a frame, so all that's proved of a step holds for it. That it takes three, or one while she jumps, is tested by comparing a page that hurries with one that waits, at 20 and 60 frames a second.
+- Which keys, buttons and fingers go back, hurry or set a still game going, and what the advice says.
 - An autopilot can win each river without a swim and within par.
-- What's drawn, by reading pixels back. White and blue ice, and the banks, are within a few units of where the rules have them, on a desktop and on a phone. She and her dots point the way that she'd leap, her piece and the mark are green or red as she'd stay dry or sink, and each cub is drawn where it is. Dark ice is only tested for its color, and the numbers on the canvas as text, before they're drawn.
+- What's drawn, by reading pixels back. White and blue ice, and the banks, are within a few units of where the rules have them, on a desktop and on a phone. She and her dots point the way that she'd leap, her piece and the mark are green or red as she'd stay dry or sink, and each cub is drawn where it is. Dark ice is only tested for its color, and what the numbers on the canvas say as text, before they're drawn. Her own floe's number shows beside her, and her dots leave a gap for the others.
+- On a range of screens from 320 pixels wide, the buttons and the advice cover neither the pool nor the den, and the pause dialog needs no scrolling. On phones, the cubs' names are worked out to be clear of the cubs and the scoreboard.
 - The page's figures, which fit a screen from 320 pixels wide, its saved stars, keys that are held down, and jumps that are interrupted. Its tests play a twin game beside it, and the two still agree after two minutes on the last river.
 
 Nothing checks the scenery, or how the sounds sound.
@@ -89,6 +103,7 @@ Nothing checks the scenery, or how the sounds sound.
 - Her paws need a little room. A leap that only just misses a floe scrambles onto it, and a scrap or a tip that's too narrow for her paws counts as water.
 - She allows for a floe's drift, and lands on the spot that was marked. If she leaps at water and ice drifts under her, she lands on that.
 - On a bank there's no floe to turn her, so her gaze sweeps to and fro. She trots to a cub or to her den by herself, following the shore.
+- Take back's button acts as it's let go, so a touch that's canceled or slides off does nothing.
 - Only the key, mouse or finger that began a jump can end it. Pausing or looking away calls it off.
 
 ## The code
@@ -100,9 +115,10 @@ Everything is in site/src.
 | outline, fracture, floe, ice | Exact shapes, where they crack, and all the ice on a river |
 | river, drift | The banks, the current and the jostling |
 | family, fox, game, moves, forecast | The rules of play |
+| attempt | A game with the moments that it can go back to |
 | level, records, coach, autopilot | The six rivers, the stars, the advice, and the player behind the title |
 | session, keys, sound | The page's state, its input and its sounds |
-| app, title, scoreboard, dialogs | The views |
+| app, title, scoreboard, dock, dialogs | The views |
 | paint/ | All that's drawn on the canvas |
 
 It uses Stet's look, icons, dialogs and shortcuts. It leaves out toasts, because the advice is one line that follows the game, and not a pile of notices that time out.

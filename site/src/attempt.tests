@@ -99,6 +99,7 @@ test "until the cub is home, its trip is the one that Back to the den takes back
   leaps = attempt.game.leaps
   attempt.go_back(:trip)
   expect attempt.game.leaps == 0 and attempt.leaps_taken_back == leaps
+  expect attempt.game.ice.floes.size == 23
 }
 
 test "a win can't be taken back, though its last leap can until the cub is home" {
