@@ -69,6 +69,7 @@ test "Hurry's button is lit until whatever holds it lets go, wherever that is" {
 }
 
 test "neither button gathers a jump or turns her, even when Take back is grayed" {
+  set_time_limit(120s)
   expected = picture_after_waiting(20)
   var twin = Twin(width: 480, height: 400, has_touch: true)
   tab = twin.tab

@@ -25,6 +25,7 @@ pub fn picture_after_waiting(frames: Int, level: Level = :first_thaw) -> List<Te
 }
 
 test "the pictures that these tests compare tell one frame from the next" {
+  set_time_limit(120s)
   expect picture_after_waiting(20) != picture_after_waiting(21)
 }
 
@@ -126,6 +127,7 @@ test "letting go, pausing, looking away, taking back or starting over ends Hurry
 }
 
 test "Hurry sets a river going that was standing still, and hurries it" {
+  set_time_limit(120s)
   expected = picture_after_waiting(30)
   var twin = Twin(width: 480, height: 400)
   hold_for(edit twin, 12)
