@@ -15,11 +15,22 @@ It's written in Stet, whose pages are experimental. It has only been tried in Ch
 - A floe's number is the kilograms that it bears. She weighs 6, and a cub from 1 to 5. While you hold, the piece that she'd be left on turns green if it would bear her, and red if it wouldn't.
 - Land in the middle and a floe is halved. Clip its edge and most of it is saved.
 - She fetches the cub that she lands nearest to, so you choose the order.
+- Each river has one **fish**, which she can bring home for supper. It weighs 1 kg, and earns no star.
 - If she falls in, she swims back to where that crossing began, and keeps hold of any cub. The game ends at the third swim, or when she's ashore and no floe could bear her with the heaviest cub that's still away.
 - **Take back** (Z) undoes her last leap, and **Hurry** (F) runs the game three times as fast while you hold it. Each has a button too.
 - Escape pauses, R starts over and M mutes.
 
 There are six rivers. Each gives a star for bringing every cub home, one for doing it with no swim and nothing taken back, and one for keeping to its par. Par counts only the leaps that stand. The browser remembers your stars.
+
+### The fish
+
+- It starts on the smallest floe that bears at least 12 kg, halfway from the middle to the furthest corner. It drifts and turns with its ice, and stays on the piece beneath it when that cracks, even if she sinks.
+- She picks it up as soon as she rides that piece, with or without a cub. From then on it adds 1 kg to her load, so the ice's colors and the green or red of a jump count it too.
+- **If her piece bears her load but not 1 kg more, she stays dry and leaves the fish lying,** and the advice says why. The ticket has her always pick it up, but she never rides ice that can't bear her, and a green landing never sinks her. Those rules come first.
+- She keeps hold of it on the far bank and in a swim. She leaves it at the den the next time that she's there, with or without a cub, and it stays there.
+- The advice mentions it from when she picks it up until her next leap. The result says "There's fish for supper." if it's at the den when she wins, and otherwise doesn't mention it.
+- It isn't saved, and doesn't alter how the ice drifts or where it cracks. Nor does it count toward whether the ice has run out, which goes by her and the heaviest cub alone.
+- There's always exactly one fish: on the ice, with her, or at the den. Going back puts it where it was then.
 
 ### Going back
 
