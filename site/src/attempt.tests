@@ -1,8 +1,9 @@
 import ./autopilot { Autopilot }
 import ./floe { slab }
 import ./forecast { forecast }
+import ./fracture { to_point }
 import ./game { won_after }
-import ./ice { Ice }
+import ./ice { Footing, Ice }
 import ./level { Level }
 import ./plane { vec }
 import ./river { River }
@@ -215,7 +216,11 @@ fn expect_as_replayed(start: Game, steps: [Step]) {
 // A narrow pool with few floes, so that a trip is short and quick to replay.
 fn small_river() -> Game {
   floes = [-210.0, -70.0, 70.0, 210.0].map(y => slab(130, 130, vec(0, y)))
-  Game(River { half_width: 150.0, current: :wheel, speed: 20.0 }, Ice(floes), [:pip, :sorrel, :pip])
+  river = River { half_width: 150.0, current: :wheel, speed: 20.0 }
+  Game(river, Ice(floes), [:pip, :sorrel, :pip], :on_ice(Footing {
+    floe: 1,
+    paws: to_point(vec(65, 90)),
+  }))
 }
 
 test "going back is the same as playing again without what was taken back" (steps: List<Step>) {

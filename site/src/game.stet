@@ -1,6 +1,7 @@
 // One game on one river, from the first leap until the cubs are home or she has to give up.
 import ./drift { longest_step }
 import ./family { Cub, Family }
+import ./fish { Fish }
 import ./fox { Fox, Journey, Leap, Lookout, Perch }
 import ./fracture { to_vec }
 import ./ice { Footing, Ice, have_same_shapes, is_split_under }
@@ -29,6 +30,7 @@ pub type Game {
   pub readonly ice: Ice,
   pub readonly family: Family,
   pub readonly fox: Fox,
+  pub readonly fish: Fish,
   // How long she has been gathering a jump, if she is.
   pub readonly held_seconds: F64? = none,
   // This is 1 while she turns clockwise, and -1 otherwise.
@@ -43,13 +45,18 @@ pub type Game {
     @ice.is_under(perch.footing) and @ice.floes[perch.footing.floe].bears(@family.load())
   }
   claim if @fox is :leaping(leap) and leap.footing is some(footing) { @ice.is_under(footing) }
+  // The fish is never lost in the water.
+  claim if @fish is :on_ice(spot) { @ice.is_under(spot) }
 
-pub fn Game.new(river: River, take ice: Ice, litter: [Cub]) -> Game {
+pub fn Game.new(river: River, take ice: Ice, litter: [Cub], fish: Fish) -> Game {
+  require if fish is :on_ice(spot) { ice.is_under(spot) } else { fish == :at_den }
+
   Game {
     river,
     ice,
     family: Family(litter),
     fox: :watching(Lookout { bank: :home, place: river.lookout(:home, 0.0) }),
+    fish,
   }
 }
 
@@ -197,7 +204,7 @@ pub fn Game.planned_leap(self) -> Leap? {
 // The button comes up.
 pub fn Game.release(edit self) {
   claim identical(@ice, old @ice) and identical(@family, old @family)
-  claim identical(@river, old @river) and @swims == old @swims
+  claim identical(@river, old @river) and @swims == old @swims and @fish == old @fish
 
   // She makes the leap that was planned, if there was one, and it's counted.
   claim if (old self).planned_leap() is some(leap) {

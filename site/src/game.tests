@@ -1,11 +1,13 @@
+import ./fish { lying_at, spot_of_fish }
 import ./floe { Floe, slab }
 import ./level { Level }
 
 // The water is still, and about 300 wide, so a floe in the middle is one leap from either bank.
 const pond = River { half_width: 150.0, current: :wheel, speed: 0.0 }
 
-pub fn game_with(take floes: List<Floe>, litter: [Cub] = [:rowan]) -> Game {
-  Game(pond, Ice(floes), litter)
+// Unless it's given a place, the fish is out of the way at the den.
+pub fn game_with(take floes: List<Floe>, litter: [Cub] = [:rowan], fish: Fish = :at_den) -> Game {
+  Game(pond, Ice(floes), litter, fish)
 }
 
 // This much ice lies out of the way, so that the game isn't over for want of any.
@@ -241,7 +243,7 @@ test "wherever she comes down, she trots only on land and swims only in water, a
   frame: FrameMillis,
 ) {
   river = level.start().river
-  var game = Game(river, Ice([]), Cub.all)
+  var game = Game(river, Ice([]), Cub.all, :at_den)
   last_cub = Int(cub) % 5
   for index in 0..5 {
     if index == last_cub { continue }
@@ -266,4 +268,35 @@ test "wherever she comes down, she trots only on land and swims only in water, a
 
   expect game.place()
     == if ends_on == :far { game.cub_place(last_cub) } else { river.lookout(:home, 0.0) }
+}
+
+// The fish lies at this place, on the first floe.
+pub fn game_with_fish(place: Vec, floes: [Floe], litter: [Cub] = [:rowan]) -> Game {
+  game_with(floes + [spare_floe()], litter: litter, fish: lying_at(place, floes))
+}
+
+fn Game.fish_place(self) -> Vec { @ice.place_of(spot_of_fish(self)) }
+
+test "the fish drifts off on the other piece, from just where it lay" {
+  var game = game_with_fish(vec(0, -30), [slab(100, 100, vec(0, 0), angle: each(0.0, 1.0, 3.0))])
+  game.leap_to(vec(0, -5))
+  expect game.fox is :riding(_) and spot_of_fish(game).floe == 2
+  expect distance(game.fish_place(), vec(0, -30)) < 0.1
+  game.pass(1.0)
+  expect game.fish_place().y < -35.0
+}
+
+test "the fish stays on the piece beneath it when she sinks, whichever piece that is" {
+  (y, piece) = each((-20.0, 0), (20.0, 2))
+  var game = game_with_fish(vec(0, y), [slab(60, 60, vec(0, 0))])
+  game.leap_to(vec(0, 1))
+  expect game.swims == 1 and spot_of_fish(game).floe == piece
+  expect distance(game.fish_place(), vec(0, y)) < 0.1
+}
+
+test "a crack in another floe leaves the fish alone, though the two shapes share its point" {
+  var game = game_with_fish(vec(0, -180), [slab(100, 100, vec(0, -150)), slab(100, 100, vec(0, 0))])
+  before = game.fish
+  game.leap_to(vec(0, -5))
+  expect game.ice.floes[3].shape.covers(spot_of_fish(game).paws) and game.fish == before
 }

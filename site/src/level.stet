@@ -2,6 +2,7 @@
 import math { tau }
 import random { Rng }
 import ./family { Cub }
+import ./fish { starting_spot }
 import ./floe { Floe, Motion, square_units_per_kilo }
 import ./fracture { outline_through }
 import ./game { Game }
@@ -47,7 +48,8 @@ pub fn Level.start(self) -> Game {
     floes.push(place_floe(edit rng, river, floes, 0.7 + rng.float() * 3.0))
   }
 
-  Game(river, Ice(floes), litter(self))
+  ice = Ice(floes)
+  Game(river, ice, litter(self), :on_ice(starting_spot(ice)))
 }
 
 // Besides its floes, each river has this many scraps that could never bear her.

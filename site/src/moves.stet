@@ -199,6 +199,7 @@ fn Game.land_on_ice(edit self, takeoff: Vec, footing: Footing) {
   whole = @ice.floes[footing.floe]
   @events.push(:cracked(crack.bends.map(bend => whole.to_river(to_vec(bend)))))
   @ice.split(footing, crack)
+  @fish = @fish.after_split(@ice)
   if @ice.floes[footing.floe].bears(@family.load()) {
     @settle(footing)
   } else {
