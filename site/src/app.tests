@@ -36,6 +36,8 @@ test "a cub is followed all the way home, and the stars are kept" {
   var twin = Twin(width: 480, height: 400)
   expect figures(twin.tab) == ["6 kg", "0 / 8", "3 of 3", "Pip is waiting"]
 
+  // After this wait, the autopilot's way doesn't take it by the fish.
+  pass(edit twin, 60)
   play_until(edit twin, game => game.family.carried() is not none)
   expect figures(twin.tab) == ["7 kg", "4 / 8", "3 of 3", "Pip is being carried"]
   expect twin.tab.is_visible("Carry Pip home. The ice now has to bear 7 kg.")
@@ -290,7 +292,7 @@ test "the whole scoreboard shows at every width, with five cubs and long figures
 
   // After this wait, the autopilot goes for a heavy cub early.
   pass(edit twin, 10)
-  play_until(edit twin, game => game.leaps >= 10 and game.family.load() >= 10)
+  play_until(edit twin, game => game.leaps >= 10 and game.load() >= 10)
   tab = twin.tab
   tab.set_frame_rate(1)
 

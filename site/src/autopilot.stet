@@ -66,7 +66,7 @@ fn Autopilot.sees_a_chance(self, game: Game) -> Bool {
     if gain(game, place) < @standard() + 30.0 { continue }
     for floe in game.ice.floes {
       is_near = distance(place, floe.motion.position) < floe.radius * 0.7
-      if is_near and floe.bears(game.family.load() + 2) { return true }
+      if is_near and floe.bears(game.load() + 2) { return true }
     }
   }
 

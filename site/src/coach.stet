@@ -19,7 +19,7 @@ pub fn Coach.notice(edit self, event: Event, time: F64) {
 }
 
 pub fn Coach.advice(self, game: Game, is_still: Bool = false) -> Text {
-  load = game.family.load()
+  load = game.load()
   if game.ending() is not none { return "" }
   if is_still {
     return "Taken back. Everything stands still until you jump or Hurry."

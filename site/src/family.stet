@@ -26,7 +26,7 @@ pub fn Family.carried(self) -> Cub? {
   @members.first_where(member => member.whereabouts == :carried)?.cub
 }
 
-// What the ice under her has to bear.
+// What she weighs with any cub. `Game.load` adds the fish, to give what the ice has to bear.
 pub fn Family.load(self) -> Int {
   claim every member in @members {
     if member.whereabouts == :carried { result == fox_kilos + member.cub.kilos }

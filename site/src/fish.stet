@@ -2,8 +2,12 @@
 import ./fracture { to_point }
 import ./ice { Footing, Ice }
 
+pub const fish_kilos = 1
+
 // On the ice it lies at a point of one floe's shape, so it drifts and turns with that floe.
 pub type Fish = on_ice(Footing) | carried | at_den
+
+pub fn Fish.lies_on(self, floe: Size) -> Bool { self is :on_ice(spot) and spot.floe == floe }
 
 // It starts on the smallest floe that bears this much.
 const least_starting_kilos = 12

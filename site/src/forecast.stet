@@ -28,13 +28,13 @@ pub fn forecast(game: Game) -> Forecast? {
       :ice(split) => leap.footing == split.footing
         and split.kept.covers(split.footing.paws)
         and split.kept.area + split.shed.area == game.ice.floes[split.footing.floe].shape.area
-        and it.is_safe == (split.kept.area >= game.family.load() * area_per_kilo)
+        and it.is_safe == (split.kept.area >= game.load() * area_per_kilo)
     }
   }
 
   leap = try game.planned_leap()
   if split_by(game, leap) is some(split) {
-    is_safe = split.capacity() >= game.family.load()
+    is_safe = split.capacity() >= game.load()
     Forecast { mark: game.ice.place_of(split.footing), landing: :ice(split), is_safe }
   } else if leap.footing is none and game.river.bank_at(leap.to) is some(bank) {
     Forecast { mark: leap.to, landing: :bank(bank), is_safe: true }

@@ -2,7 +2,7 @@ import random { Rng }
 import ./autopilot { Autopilot }
 import ./floe { slab }
 import ./fracture { to_vec }
-import ./game { aiming_at, spare_floe }
+import ./game { aiming_at, aiming_at_fish, spare_floe }
 import ./level { Level }
 import ./plane { distance, vec }
 
@@ -97,4 +97,10 @@ test "a piece that bears 8 kg is safe for her alone, and not with a cub of 4" {
   has_cub = each(false, true)
   game = aiming_at(vec(0, 0), [slab(80, 80, vec(0, 0)), spare_floe()], has_cub: has_cub)
   expect forecast(game)?.is_safe == not has_cub
+}
+
+test "the fish counts in a forecast once she has it, and not while it lies on the piece" {
+  for (kilos, has_fish, is_safe) in [(6, false, true), (6, true, false), (7, true, true)] {
+    expect forecast(aiming_at_fish(kilos, has_fish: has_fish))?.is_safe == is_safe
+  }
 }

@@ -1,7 +1,7 @@
 // One game on one river, from the first leap until the cubs are home or she has to give up.
 import ./drift { longest_step }
 import ./family { Cub, Family }
-import ./fish { Fish }
+import ./fish { Fish, fish_kilos }
 import ./fox { Fox, Journey, Leap, Lookout, Perch }
 import ./fracture { to_vec }
 import ./ice { Footing, Ice, have_same_shapes, is_split_under }
@@ -24,6 +24,7 @@ pub type Event =
   | landed_ashore
   | picked_up(Cub)
   | brought_home(Cub)
+  | picked_up_fish
 
 pub type Game {
   pub readonly river: River,
@@ -40,13 +41,19 @@ pub type Game {
   pub readonly swims: Int = 0,
   events: List<Event> = [],
 }
-  // She only ever rides a floe that's under her paws, and that bears her and any cub she carries.
+  // She only ever rides a floe that's under her paws, and that bears her and all that she carries.
   claim if @fox is :riding(perch) {
-    @ice.is_under(perch.footing) and @ice.floes[perch.footing.floe].bears(@family.load())
+    @ice.is_under(perch.footing) and @ice.floes[perch.footing.floe].bears(@load())
   }
   claim if @fox is :leaping(leap) and leap.footing is some(footing) { @ice.is_under(footing) }
   // The fish is never lost in the water.
   claim if @fish is :on_ice(spot) { @ice.is_under(spot) }
+  // She only leaves it lying on the piece that she rides if that couldn't bear it too.
+  claim if @fox is :riding(perch) and @fish.lies_on(perch.footing.floe) {
+    not @ice.floes[perch.footing.floe].bears(@load() + 1)
+  }
+  // She never still has it once she's at the den.
+  claim if @fox is :watching(lookout) and lookout.bank == :home { @fish != :carried }
 
 pub fn Game.new(river: River, take ice: Ice, litter: [Cub], fish: Fish) -> Game {
   require if fish is :on_ice(spot) { ice.is_under(spot) } else { fish == :at_den }
@@ -58,6 +65,13 @@ pub fn Game.new(river: River, take ice: Ice, litter: [Cub], fish: Fish) -> Game 
     fox: :watching(Lookout { bank: :home, place: river.lookout(:home, 0.0) }),
     fish,
   }
+}
+
+// What the ice under her has to bear.
+pub fn Game.load(self) -> Int {
+  claim result == @family.load() + Int(@fish == :carried)
+
+  @family.load() + if @fish == :carried { fish_kilos } else { 0 }
 }
 
 // Where the fox is on the river.

@@ -79,7 +79,7 @@ test "a piece that bears her alone doesn't bear her with a cub" {
   expect game.capacities()[0] == 8 and game.swims == 0
   game.leap_to(vec(190, 0))
   game.finish_moving()
-  expect game.family.load() == 10
+  expect game.load() == 10
 
   game.leap_to(game.ice.floes[1].motion.position)
   expect game.capacities()[1] == 8 and game.swims == 1
@@ -299,4 +299,113 @@ test "a crack in another floe leaves the fish alone, though the two shapes share
   before = game.fish
   game.leap_to(vec(0, -5))
   expect game.ice.floes[3].shape.covers(spot_of_fish(game).paws) and game.fish == before
+}
+
+test "she picks the fish up as she lands on its piece, and it adds a kilogram, cub or no cub" {
+  has_cub = each(false, true)
+  var game = game_with_fish(vec(30, 30), [slab(100, 100, vec(0, 0))])
+  if has_cub { _ = game.family.pick_up(0) }
+  expect game.load() == if has_cub { 10 } else { 6 }
+  game.leap_to(vec(0, -20))
+  expect game.fish == :carried and game.take_events().last() == :picked_up_fish
+  expect game.load() == if has_cub { 11 } else { 7 }
+}
+
+// She's on the far bank, aiming at the fish's floe. Her piece would bear `kilos`, and have its
+// spot.
+pub fn aiming_at_fish(kilos: Int, has_cub: Bool = false, has_fish: Bool = false) -> Game {
+  width = (F64(kilos) + 0.5) * 400.0 / 60.0
+  var game = game_with_fish(vec(0, 40), [slab(width, 80, vec(0, 18))], litter: [:pip])
+  if has_cub { _ = game.family.pick_up(0) }
+  game.fox = :watching(Lookout { bank: :far, place: game.cub_place(0) })
+  if has_fish { game.fish = :carried }
+  game.aim_at(vec(0, 0))
+  game
+}
+
+test "on a piece that only just bears her, she stays dry and leaves the fish lying" {
+  (has_cub, spare) = (each(false, true), each(-1, 0, 1))
+  kilos = 6 + Int(has_cub) + spare
+  var game = aiming_at_fish(kilos, has_cub: has_cub)
+  game.release()
+  game.pass(3.0)
+  expect game.capacities()[0] == kilos and (game.fox is :riding(_)) == (spare >= 0)
+  expect if spare == 1 { game.fish == :carried } else { game.fish.lies_on(0) }
+}
+
+test "a piece that bears her alone doesn't bear her with the fish, and she swims home with it" {
+  var game = game_with_fish(vec(0, -60), [slab(100, 100, vec(0, -90)), slab(70, 70, vec(0, 20))])
+  game.leap_to(vec(0, -100))
+  game.leap_to(copy game.ice.floes[1].motion.position)
+  expect game.capacities()[1] == 6 and game.swims == 1
+  while game.fox is not :watching(_) {
+    expect game.fish == :carried and game.load() == 7
+    game.advance(0.01)
+  }
+
+  expect game.fish == :at_den and game.load() == 6
+}
+
+test "she keeps the fish on the far bank and in a swim back to it, and brings it home with the cub" {
+  var game = game_with_fish(vec(0, 30), [slab(140, 140, vec(0, 0))])
+  game.leap_to(vec(0, -40))
+  for target in [vec(190, 0), vec(60, -170)] {
+    game.leap_to(target)
+    game.finish_moving()
+    expect game.place() == game.cub_place(0) and game.fish == :carried and game.load() == 11
+  }
+
+  game.leap_to(copy game.ice.floes[0].motion.position)
+  game.leap_to(vec(-190, 0))
+  game.finish_moving()
+  expect game.swims == 1 and game.ending() == :all_home and game.fish == :at_den
+}
+
+test "she can take the fish straight home without a cub" {
+  var game = game_with_fish(vec(0, 30), [slab(100, 100, vec(0, 0))])
+  game.leap_to(vec(0, -20))
+  game.leap_to(vec(-190, 0))
+  game.finish_moving()
+  expect game.fish == :at_den and game.swims == 0 and game.can_leap()
+}
+
+test "the fish doesn't count toward whether the ice has run out" {
+  var game = game_with([slab(70, 60, vec(0, 0))])
+  game.fox = :watching(Lookout { bank: :far, place: game.cub_place(0) })
+  _ = game.family.pick_up(0)
+  game.fish = :carried
+  expect game.capacities() == [10] and game.load() == 11 and game.ending() is none
+}
+
+type Offset = Int where -70 <= it <= 70
+
+// She keeps leaping from the den at the piece that the fish is on, until she gets it. Her twin's
+// river has no fish on it.
+test "however often its ice is split, the fish keeps its spot, and the ice is as it would be" (
+  aims: [(Offset, Offset); 6],
+  fish: (Offset, Offset),
+) {
+  floes = [slab(150, 150, vec(0, 0), angle: 0.3), slab(60, 60, vec(0, -200)), spare_floe()]
+  start = vec(F64(fish.0), F64(fish.1)).rotate(direction(0.3))
+  var game = game_with(floes, fish: lying_at(start, floes)), twin = game_with(floes)
+  point = spot_of_fish(game).paws
+  for (x, y) in aims {
+    target = game.ice.floes[spot_of_fish(game).floe].motion.position + vec(F64(x), F64(y)) / 2.0
+    leap = Leap { from: vec(-170, 3.0 * F64(x)), to: target, footing: none, duration: 0.3 }
+    (game.fox, twin.fox) = (:leaping(leap), :leaping(leap))
+    while game.fox is :leaping(_) {
+      before = game.fish_place()
+      game.advance(0.01)
+      twin.advance(0.01)
+      expect game.ice == twin.ice
+      if game.fish == :carried {
+        expect game.fox is :riding(perch)
+          and game.ice.is_under(Footing { ..perch.footing, paws: point })
+        return
+      }
+
+      expect spot_of_fish(game).paws == point and game.ice.is_under(spot_of_fish(game))
+      expect distance(game.fish_place(), before) < 2.0
+    }
+  }
 }

@@ -99,7 +99,7 @@ pub fn Game.advance(edit self, seconds: F64) {
 }
 
 spec fn Game.can_stand_on(self, footing: Footing) -> Bool {
-  @ice.is_under(footing) and @ice.floes[footing.floe].bears(@family.load())
+  @ice.is_under(footing) and @ice.floes[footing.floe].bears(@load())
 }
 
 // Where the ice has drifted to as she comes down, at the end of a step that began with `earlier`.
@@ -146,6 +146,7 @@ fn Game.trot(edit self, journey: Journey, seconds: F64) {
 
   @fox = :watching(Lookout { bank: journey.bank, place })
   if journey.bank == :home {
+    if @fish == :carried { @fish = :at_den }
     if @family.put_down() is some(cub) { @events.push(:brought_home(cub)) }
   } else if @cub_to_visit(place) is some(index) and @family.pick_up(index) is some(cub) {
     @events.push(:picked_up(cub))
@@ -200,7 +201,7 @@ fn Game.land_on_ice(edit self, takeoff: Vec, footing: Footing) {
   @events.push(:cracked(crack.bends.map(bend => whole.to_river(to_vec(bend)))))
   @ice.split(footing, crack)
   @fish = @fish.after_split(@ice)
-  if @ice.floes[footing.floe].bears(@family.load()) {
+  if @ice.floes[footing.floe].bears(@load()) {
     @settle(footing)
   } else {
     @fall_in(place, ice_gave_way: true)
@@ -211,6 +212,12 @@ fn Game.land_on_ice(edit self, takeoff: Vec, footing: Footing) {
 fn Game.settle(edit self, footing: Footing) {
   proved require @can_stand_on(footing)
 
+  // Picking up the fish mustn't sink her, so she leaves it if her piece has no kilogram to spare.
+  if @fish.lies_on(footing.floe) and @ice.floes[footing.floe].bears(@load() + fish_kilos) {
+    @fish = :carried
+    @events.push(:picked_up_fish)
+  }
+
   center = @ice.floes[footing.floe].center
   outward = to_vec(footing.paws) - center
   stance = center + outward.normalize_or_zero() * min(outward.length() / 2.0, 16.0)
@@ -219,7 +226,7 @@ fn Game.settle(edit self, footing: Footing) {
   @turning = if turn_between(@facing(), onward) < 0.0 { -1.0 } else { 1.0 }
 }
 
-// She swims back to the bank that this crossing began from, and keeps hold of any cub.
+// She swims back to the bank that this crossing began from, and keeps hold of what she carries.
 fn Game.fall_in(edit self, place: Vec, ice_gave_way: Bool = false) {
   @fox = :swimming(@journey(if @destination() == :far { :home } else { :far }, place))
   @events.push(:splashed(ice_gave_way))

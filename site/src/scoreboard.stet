@@ -8,7 +8,7 @@ import ./session
 pub view Scoreboard() {
   // The game changes at every frame, but these seldom do.
   live members = session.game.family.members
-  live load = session.game.family.load()
+  live load = session.game.load()
   live leaps = session.game.leaps
   live warmth = max_swims - session.game.swims
 

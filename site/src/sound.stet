@@ -39,6 +39,7 @@ pub fn play(event: Event) {
       pitch = 1150.0 - 90.0 * F64(cub.kilos)
       for delay in [0.0, 0.13] { out.tone(pitch, pitch * 1.5, 0.1, 0.1, delay: delay) }
     }
+    :picked_up_fish => out.tone(520, 1040, 0.14, 0.12, delay: 0.15)
     :brought_home(_) => {
       for i, pitch in [523.25, 659.25, 783.99, 1046.5] {
         out.tone(pitch, pitch, 0.7, 0.12, delay: F64(i) * 0.1)

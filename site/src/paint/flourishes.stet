@@ -26,7 +26,7 @@ pub fn paint_flourish(pen: Pen, camera: Camera, flourish: Flourish) {
       for size in [40.0, 65.0, 90.0] { paint_ring(pen, place, age, size, "#dff4ff") }
       paint_spray(pen, place, age * 1.4, 26, 70, "#bfe9ff")
     }
-    :picked_up(_) => paint_hearts(pen, camera, place, age, 2)
+    :picked_up(_) | :picked_up_fish => paint_hearts(pen, camera, place, age, 2)
     :brought_home(_) => paint_hearts(pen, camera, place, age, 8)
   }
 

@@ -27,7 +27,7 @@ pub fn capacity_labels(camera: Camera, game: Game, outlook: Forecast?) -> List<L
     is_ridden = i == ridden
     if (i == target and not is_ridden) or not floe.bears(fox_kilos) { continue }
     place = if is_ridden { beside_fox(floe, game.facing(), radius) } else { floe.motion.position }
-    is_on_dark_ice = not floe.bears(game.family.load())
+    is_on_dark_ice = not floe.bears(game.load())
     labels.push(Label { words: "{floe.capacity()}", place, radius, is_on_dark_ice, is_ridden })
   }
 

@@ -89,7 +89,7 @@ pub fn Painter.paint(self, game: Game, fox_facing: F64, flourishes: [Flourish]) 
 fn paint_river(pen: Pen, setting: Setting, game: Game, outlook: Forecast?) {
   paint_current(pen, setting.camera, game.river, game.time)
   if game.fox is :swimming(_) { foxes.paint_swimmer(pen, game) }
-  paint_floes(pen, setting.camera, game.ice.floes, game.family.load())
+  paint_floes(pen, setting.camera, game.ice.floes, game.load())
   if outlook is some(it) and it.landing is :ice(split) {
     aim.paint_split(pen, game, split, it.is_safe)
   }

@@ -35,7 +35,7 @@ fn is_on(floe: Floe, shape: Outline, place: Vec) -> Bool {
 }
 
 fn is_on_firm_ice(game: Game, place: Vec) -> Bool {
-  game.ice.floes.any(floe => floe.bears(game.family.load()) and is_on(floe, floe.shape, place))
+  game.ice.floes.any(floe => floe.bears(game.load()) and is_on(floe, floe.shape, place))
 }
 
 fn around(place: Vec, radius: F64) -> List<Vec> {
@@ -59,7 +59,7 @@ test "the ice is drawn where her paws would find it, after it has cracked, drift
 
   // Each place is just inside or just outside some floe's rim.
   var on_ice = 0, off_ice = 0
-  for floe in twin.game.ice.floes.filter(it => it.bears(twin.game.family.load())) {
+  for floe in twin.game.ice.floes.filter(it => it.bears(twin.game.load())) {
     for i in 0..floe.shape.edges.size by 9 {
       rim = floe.to_river(to_vec(floe.shape.edges[i].from))
       for step in [-4.0, 4.0] {
@@ -143,7 +143,7 @@ fn is_aimed_at_ice(game: Game, is_safe: Bool) -> Bool {
   it = forecast(game) else return false
   :ice(split) = it.landing else return false
   it.is_safe == is_safe
-    and game.ice.floes[split.footing.floe].bears(game.family.load())
+    and game.ice.floes[split.footing.floe].bears(game.load())
     and [split.kept, split.shed].all(piece => bare_places(game, split, piece).size >= 2)
 }
 
