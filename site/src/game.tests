@@ -286,6 +286,14 @@ test "the fish drifts off on the other piece, from just where it lay" {
   expect game.fish_place().y < -35.0
 }
 
+test "a piece that bears 8 kg doesn't give her a fish that's on the other one" {
+  var game = game_with_fish(vec(0, 20), [slab(80, 80, vec(0, 0))])
+  game.leap_to(vec(0, 1))
+  game.pass(3.0)
+  expect game.fox is :riding(_) and game.capacities()[0] == 8
+  expect game.load() == 6 and game.fish.lies_on(2)
+}
+
 test "the fish stays on the piece beneath it when she sinks, whichever piece that is" {
   (y, piece) = each((-20.0, 0), (20.0, 2))
   var game = game_with_fish(vec(0, y), [slab(60, 60, vec(0, 0))])

@@ -6,6 +6,7 @@ import ./animal { Pose, cub_coat, paint_body, paint_head, vixen }
 import ./camera { Camera }
 import ./land { den_place }
 import ./pen { Pen, fill_oval, placed, stroke_circle }
+import ./supper { Lie, carried_size, paint_fish }
 import ../family { Cub }
 import ../fox
 import ../game { Game }
@@ -31,7 +32,7 @@ pub fn paint_fox(pen: Pen, camera: Camera, game: Game, facing: F64) {
     fox_scale + height * 0.4,
     () => {
       paint_body(pen, vixen, pose)
-      paint_head_and_cub(pen, game, pose)
+      paint_head_and_load(pen, camera, game, pose)
     },
   )
 }
@@ -49,7 +50,7 @@ fn pose_of(game: Game, height: F64) -> Pose {
 }
 
 // Only her head shows while she swims, with rings spreading out behind it.
-pub fn paint_swimmer(pen: Pen, game: Game) {
+pub fn paint_swimmer(pen: Pen, camera: Camera, game: Game) {
   placed(pen, game.place(), game.facing(), fox_scale, () => {
     for ring in 0..4 {
       age = (game.time * 1.5 + F64(ring) / 4.0).floor_mod(1.0)
@@ -63,11 +64,17 @@ pub fn paint_swimmer(pen: Pen, game: Game) {
     }
 
     fill_oval(pen, vec(-6, 0), vec(22, 7), "rgb(215 105 40 / 0.5)")
-    paint_head_and_cub(pen, game, Pose {})
+    paint_head_and_load(pen, camera, game, Pose {})
   })
 }
 
-fn paint_head_and_cub(pen: Pen, game: Game, pose: Pose) {
+// The fish goes in her mouth, or across her back if a cub is there.
+fn paint_head_and_load(pen: Pen, camera: Camera, game: Game, pose: Pose) {
+  if game.fish == :carried {
+    place = if game.family.carried() is none { pose.neck() + vec(16, 0) } else { vec(-7, 0) }
+    paint_fish(pen, Lie { place, angle: pi / 2.0, size: carried_size(camera) / fox_scale })
+  }
+
   if game.family.carried() is some(cub) {
     swing = (game.time * 5.0).sin() * 0.15
     paint_cub(pen, cub, pose.neck() + vec(16, -2), pi / 2.0 + swing, swing * 4.0, size: 0.7)

@@ -3,9 +3,11 @@ import browser
 import ./camera { Camera, top_inset }
 import ./foxes { waiting_place }
 import ./pen { Pen, fill }
+import ./supper { carried_reach, lie_of }
 import ../family { fox_kilos }
 import ../floe { Floe }
 import ../forecast { Forecast }
+import ../fracture { to_vec }
 import ../game { Game }
 import ../plane { Vec, direction, vec }
 
@@ -17,16 +19,22 @@ pub data Label { words: Text, place: Vec, radius: F64, is_on_dark_ice: Bool, is_
 fn number_size(camera: Camera) -> F64 { max(15.0 * camera.scale, 11.0) }
 
 // Each floe that could bear her alone says how many kilograms it bears. Another floe that she's
-// aiming at doesn't, since the number would be covered up.
+// aiming at doesn't, since the number would be covered up. A number moves aside for the fish.
 pub fn capacity_labels(camera: Camera, game: Game, outlook: Forecast?) -> List<Label> {
   ridden = if game.fox is :riding(perch) { perch.footing.floe } else { none }
   target = if outlook?.landing is some(:ice(split)) { split.footing.floe } else { none }
   radius = 0.8 * number_size(camera) / camera.scale
+  fish = lie_of(camera, game)
   var labels = List<Label>()
   for i, floe in game.ice.floes {
     is_ridden = i == ridden
     if (i == target and not is_ridden) or not floe.bears(fox_kilos) { continue }
-    place = if is_ridden { beside_fox(floe, game.facing(), radius) } else { floe.motion.position }
+    place = if is_ridden {
+      beside_fox(camera, game, i, radius)
+    } else {
+      fish?.make_room(floe.motion.position, radius) else floe.motion.position
+    }
+
     is_on_dark_ice = not floe.bears(game.load())
     labels.push(Label { words: "{floe.capacity()}", place, radius, is_on_dark_ice, is_ridden })
   }
@@ -37,12 +45,21 @@ pub fn capacity_labels(camera: Camera, game: Game, outlook: Forecast?) -> List<L
 // From her spine to the outside of a hind paw.
 const fox_half_width = 12.0
 
-// She lies across the middle of her floe, so its number goes on whichever side has more ice.
-fn beside_fox(floe: Floe, facing: F64, radius: F64) -> Vec {
-  across = direction(facing - floe.motion.angle).perpendicular()
-  furthest = floe.hull.max_by(corner => corner.dot(across).abs()) else panic("a floe has corners")
-  side = if furthest.dot(across) < 0.0 { -across } else { across }
-  floe.to_river(floe.center + side * (fox_half_width + radius))
+// She lies across the middle of her floe, so its number goes on whichever side has more ice. If
+// she has had to leave the fish lying there, it goes on the side away from that.
+fn beside_fox(camera: Camera, game: Game, index: Size, radius: F64) -> Vec {
+  floe = game.ice.floes[index]
+  across = direction(game.facing() - floe.motion.angle).perpendicular()
+  open_way = if game.fish is :on_ice(spot) and spot.floe == index {
+    floe.center - to_vec(spot.paws)
+  } else {
+    floe.hull.max_by(corner => corner.dot(across).abs()) else panic("a floe has corners")
+  }
+
+  side = if open_way.dot(across) < 0.0 { -across } else { across }
+  has_fish_on_back = game.fish == :carried and game.family.carried() is not none
+  half_width = if has_fish_on_back { carried_reach(camera) } else { fox_half_width }
+  floe.to_river(floe.center + side * (half_width + radius))
 }
 
 pub fn paint_capacities(pen: Pen, camera: Camera, labels: [Label]) {

@@ -1,7 +1,8 @@
 import test_tabs { BoundingBox }
+import ../fish { spot_of_fish }
 import ../floe { slab }
 import ../forecast { forecast }
-import ../game { aiming_at, spare_floe }
+import ../game { aiming_at, aiming_at_fish, spare_floe }
 import ../level { Level }
 
 test "the tag gives her piece's capacity, and not the whole floe's" {
@@ -64,4 +65,27 @@ test "on a phone, each cub's name is on the screen, below the scoreboard and off
       expect not cubs.any(cub => cub.overlaps(name))
     }
   }
+}
+
+test "a floe's number keeps clear of the fish, and stays on its floe, on any screen" {
+  game = each(Level.all).start()
+  spot = spot_of_fish(game)
+  (floe, fish) = (game.ice.floes[spot.floe], game.ice.place_of(spot))
+  for size in [vec(320, 568), vec(568, 320), vec(800, 360), vec(1280, 720)] {
+    camera = Camera(size, game.river)
+    label = capacity_labels(camera, game, none)[spot.floe]
+    expect label.words == "{floe.capacity()}"
+    expect ((label.place - fish).length() - label.radius) * camera.scale > 4.0
+    expect game.ice.footing_at(label.place)?.floe == spot.floe
+  }
+}
+
+test "where she has had to leave the fish lying, her floe's number is on her other side" {
+  var game = aiming_at_fish(6)
+  game.release()
+  for _ in 0..40 { game.advance(0.05) }
+  label = capacity_labels(Camera(vec(320, 568), game.river), game, none)[0]
+  middle = game.ice.floes[0].motion.position
+  expect label.is_ridden
+  expect (label.place - middle).dot(game.ice.place_of(spot_of_fish(game)) - middle) <= 0.0
 }

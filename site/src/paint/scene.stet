@@ -11,6 +11,7 @@ import ./floes { paint_floes }
 import ./land { paint_land }
 import ./light { Light }
 import ./pen { Pen, look_through, use_pixels }
+import ./supper { lie_of, paint_fish }
 import ./water { paint_current, paint_water }
 import ../game { Game }
 import ../plane { vec }
@@ -65,6 +66,7 @@ pub fn Painter.paint(self, game: Game, fox_facing: F64, flourishes: [Flourish]) 
 
   look_through(pen, camera, setting.density)
   paint_river(pen, setting, game, outlook)
+  if lie_of(camera, game) is some(fish) { paint_fish(pen, fish) }
 
   use_pixels(pen, setting.density)
   numbers = labels.capacity_labels(camera, game, outlook)
@@ -88,7 +90,7 @@ pub fn Painter.paint(self, game: Game, fox_facing: F64, flourishes: [Flourish]) 
 // The water, and what floats or swims in it.
 fn paint_river(pen: Pen, setting: Setting, game: Game, outlook: Forecast?) {
   paint_current(pen, setting.camera, game.river, game.time)
-  if game.fox is :swimming(_) { foxes.paint_swimmer(pen, game) }
+  if game.fox is :swimming(_) { foxes.paint_swimmer(pen, setting.camera, game) }
   paint_floes(pen, setting.camera, game.ice.floes, game.load())
   if outlook is some(it) and it.landing is :ice(split) {
     aim.paint_split(pen, game, split, it.is_safe)

@@ -42,13 +42,14 @@ fn around(place: Vec, radius: F64) -> List<Vec> {
   List.filled_by(8, i => place + direction(F64(i) * tau / 8.0) * radius)
 }
 
-// Nothing but ice or water is drawn here: not the rocks, a bank, the fox or her row of dots.
+// Nothing but ice or water is drawn here: not the rocks, a bank, the fox, her dots or the fish.
 fn is_uncluttered(game: Game, place: Vec) -> Bool {
   far_dot = game.place() + direction(game.facing()) * 240.0
   place.y.abs() < half_length - 20.0
     and Bank.all.all(bank => game.river.inland(bank, place) < -4.0)
     and distance(place, game.place()) > 52.0
     and distance_to_segment(place, game.place(), far_dot) > 7.0
+    and not (game.fish is :on_ice(spot) and distance(place, game.ice.place_of(spot)) < 20.0)
 }
 
 test "the ice is drawn where her paws would find it, after it has cracked, drifted and turned" {

@@ -1,0 +1,168 @@
+// The fish, on the page. These look for its pink where the twin's rules say that it is.
+import math { tau }
+import test_tabs { TestColor, css, wait }
+import ./attempt { is_aimed_at_water }
+import ./fish { spot_of_fish }
+import ./forecast { forecast }
+import ./game { Game }
+import ./level { Level }
+import ./paint/camera { Camera }
+import ./paint/labels { capacity_labels }
+import ./paint/land { den_place }
+import ./plane { Vec, direction, vec }
+import ./twin { Twin, color_at, figures, pass, pass_until, play_until, press, release, rim_colors }
+
+with test_tabs
+
+// No snow falls, so that no flake can lie on a pixel that's read.
+fn open_river(level: Level = :first_thaw, width: Int = 480, height: Int = 400) -> Twin {
+  twin = Twin(level: level, width: width, height: height, pixel_ratio: 2.0)
+  twin.tab.set_reduced_motion(true)
+  twin
+}
+
+fn is_pink(color: TestColor) -> Bool { color.r > 235 and color.g < 140 and 155 < color.b < 200 }
+
+fn shows_fish_at(twin: Twin, place: Vec) -> Bool { is_pink(color_at(twin, place)) }
+
+fn place_on_ice(game: Game) -> Vec { game.ice.place_of(spot_of_fish(game)) }
+
+fn shows_fish_in_mouth(twin: Twin) -> Bool {
+  shows_fish_at(twin, twin.game.place() + direction(twin.game.facing()) * 35.0)
+}
+
+fn shows_fish_on_back(twin: Twin) -> Bool {
+  shows_fish_at(twin, twin.game.place() - direction(twin.game.facing()) * 9.0)
+}
+
+fn shows_fish_at_den(twin: Twin) -> Bool { shows_fish_at(twin, den_place(twin.game.river)) }
+
+fn load(twin: Twin) -> Text { figures(twin.tab)[0] }
+
+// She lands on the fish's floe, once a leap would leave her a piece that suits.
+fn land_by_fish(edit twin: Twin, suits: fn(Int, Bool) -> Bool) {
+  spot = spot_of_fish(twin.game)
+  press(edit twin)
+  pass_until(edit twin, game => {
+    :ice(split) = forecast(game)?.landing else return false
+    split.footing.floe == spot.floe and suits(split.capacity(), split.kept.covers(spot.paws))
+  })
+
+  release(edit twin)
+  pass_until(edit twin, game => game.fox is not :leaping(_))
+}
+
+// She's given a moment to settle on her piece.
+fn fetch_fish(edit twin: Twin) {
+  land_by_fish(edit twin, (kilos, has_fish) => kilos >= 10 and has_fish)
+  pass(edit twin, 10)
+}
+
+test "on each river the fish shows on its floe, goes along with it, and is put back by R" {
+  set_time_limit(180s)
+  level = each(Level.all)
+  var twin = open_river(level: level)
+  pass(edit twin, 1)
+  start = place_on_ice(twin.game)
+  expect shows_fish_at(twin, start) and not shows_fish_at_den(twin) and load(twin) == "6 kg"
+
+  pass(edit twin, 200)
+  expect shows_fish_at(twin, place_on_ice(twin.game)) and not shows_fish_at(twin, start)
+  twin.tab.press("r")
+  wait(50ms)
+  expect shows_fish_at(twin, start)
+}
+
+test "she picks the fish up by landing on its piece, and Z puts it back on the whole floe" {
+  set_time_limit(120s)
+  var twin = open_river()
+  spot = spot_of_fish(twin.game)
+  pass(edit twin, 1)
+  before = rim_colors(twin)
+  expect not shows_fish_in_mouth(twin)
+
+  fetch_fish(edit twin)
+  expect shows_fish_in_mouth(twin) and load(twin) == "7 kg"
+  expect not shows_fish_at(twin, twin.game.ice.place_of(spot))
+
+  twin.tab.press("z")
+  twin.game = twin.at_last_press
+  wait(50ms)
+  expect rim_colors(twin) == before and load(twin) == "6 kg"
+  expect shows_fish_at(twin, place_on_ice(twin.game)) and not shows_fish_in_mouth(twin)
+}
+
+// The crack leaves her the middle of this floe, so her piece never bears less than 9 kg.
+test "if she lands on the other piece, the fish drifts off without her" {
+  set_time_limit(120s)
+  var twin = open_river()
+  land_by_fish(edit twin, (kilos, has_fish) => kilos == 9 and not has_fish)
+  pass(edit twin, 60)
+  expect twin.game.fox is :riding(_) and spot_of_fish(twin.game).floe == 22
+  expect shows_fish_at(twin, place_on_ice(twin.game)) and load(twin) == "6 kg"
+}
+
+test "she carries the fish as well as Pip, and it costs no star" {
+  set_time_limit(180s)
+  var twin = open_river()
+  play_until(edit twin, game => game.family.carried() is not none)
+  expect load(twin) == "8 kg" and not shows_fish_at_den(twin)
+  expect twin.tab.is_visible("Carry Pip home. The ice now has to bear 8 kg.")
+  play_until(edit twin, game => game.fox is :riding(_))
+  expect shows_fish_on_back(twin)
+
+  play_until(edit twin, game => game.ending() is not none)
+  expect load(twin) == "6 kg" and shows_fish_at_den(twin) and not shows_fish_on_back(twin)
+  wait(1.3s)
+  expect twin.tab.stored(:local, "records") == `{"stars":{"first_thaw":3}}`
+}
+
+test "she swims home with the fish, and it stays at the den as she sets out again" {
+  set_time_limit(180s)
+  var twin = open_river()
+  fetch_fish(edit twin)
+  press(edit twin)
+  pass_until(edit twin, is_aimed_at_water)
+  release(edit twin)
+
+  // She swims under any ice that's in her way.
+  pass_until(edit twin, game => {
+    game.fox is :swimming(_)
+      and game.ice.footing_at(game.place() + direction(game.facing()) * 35.0) is none
+  })
+
+  expect shows_fish_in_mouth(twin) and load(twin) == "7 kg"
+  pass_until(edit twin, game => game.fox is :trotting(_))
+  expect load(twin) == "7 kg" and not shows_fish_at_den(twin)
+
+  pass_until(edit twin, game => game.fox is :watching(_))
+  expect figures(twin.tab) == ["6 kg", "2 / 8", "2 of 3", "Pip is waiting"]
+  expect shows_fish_at_den(twin)
+  play_until(edit twin, game => game.fox is :riding(_))
+  expect shows_fish_at_den(twin) and load(twin) == "6 kg"
+}
+
+fn is_ink(color: TestColor) -> Bool { color.r < 110 and color.g < 150 and 120 < color.b < 180 }
+
+// The colors on rings round a place, out to this many pixels.
+fn colors_around(twin: Twin, place: Vec, pixels: Int) -> List<TestColor> {
+  scale = Camera(twin.window, twin.game.river).scale
+  List.filled_by(pixels * 12, i => {
+    color_at(twin, place + direction(F64(i) * tau / 12.0) * (F64(i / 12 + 1) / scale))
+  })
+}
+
+test "on a small phone, the fish and its floe's 12 both show, and neither is on the other" {
+  set_time_limit(180s)
+  (width, height) = each((320, 568), (800, 360))
+  var twin = open_river(level: :last_ice, width: width, height: height)
+  for frames in [1, 200] {
+    pass(edit twin, frames)
+    labels = capacity_labels(Camera(twin.window, twin.game.river), twin.game, none)
+    number = labels[spot_of_fish(twin.game).floe]
+    by_number = colors_around(twin, number.place, 8)
+    expect number.words == "12" and by_number.count(is_ink) > 10 and not by_number.any(is_pink)
+    by_fish = colors_around(twin, place_on_ice(twin.game), 3)
+    expect by_fish.count(is_pink) > 18 and not by_fish.any(is_ink)
+  }
+}
