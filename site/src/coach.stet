@@ -1,19 +1,26 @@
 // Chooses the line of advice at the foot of the screen.
+import ./fish { fish_kilos }
 import ./game { Event, Game }
 
 // After this many seconds without a leap, the player may be bored, and then stuck.
 const long_wait = 15.0
 const patience = 25.0
 
-// `is_wet` lasts from a fall until her next leap.
-pub type Coach { is_wet: Bool = false, did_ice_give_way: Bool = false, waiting_since: F64 }
+// `is_wet` lasts from a fall until her next leap, and `is_fish_new` from when she picks it up.
+pub type Coach {
+  is_wet: Bool = false,
+  did_ice_give_way: Bool = false,
+  is_fish_new: Bool = false,
+  waiting_since: F64,
+}
 
 pub fn Coach.new(time: F64 = 0.0) -> Coach { Coach { waiting_since: time } }
 
 pub fn Coach.notice(edit self, event: Event, time: F64) {
   match event {
-    :leapt => (@is_wet, @waiting_since) = (false, time)
+    :leapt => (@is_wet, @is_fish_new, @waiting_since) = (false, false, time)
     :splashed(ice_gave_way) => (@is_wet, @did_ice_give_way) = (true, ice_gave_way)
+    :picked_up_fish => @is_fish_new = true
     else => {}
   }
 }
@@ -49,6 +56,14 @@ pub fn Coach.advice(self, game: Game, is_still: Bool = false) -> Text {
 
   if @is_wet {
     return "Wet paws! Leap on, or Take back (Z) to try that leap again."
+  }
+
+  if @is_fish_new {
+    return "She has the fish! It adds {fish_kilos} kg until she leaves it at the den."
+  }
+
+  if game.fox is :riding(perch) and game.fish.lies_on(perch.footing.floe) {
+    return "This piece couldn’t bear the fish too, so she leaves it."
   }
 
   if game.family.carried() is some(cub) {

@@ -1,3 +1,4 @@
+import ./game { aiming_at_fish }
 import ./level { Level }
 
 test "the advice follows the game" {
@@ -34,4 +35,19 @@ test "Take back is mentioned from a swim until her next leap" {
   expect coach.advice(game).contains("Take back")
   coach.notice(:leapt, game.time)
   expect not coach.advice(game).contains("Take back")
+}
+
+test "the advice says that she has the fish or why she has left it, until her next leap" {
+  (kilos, words) = each((7, "She has the fish!"), (6, "This piece couldn’t bear the fish too"))
+  var game = aiming_at_fish(kilos), coach = Coach()
+  game.release()
+  for _ in 0..40 { game.advance(0.05) }
+  for event in game.take_events() { coach.notice(event, game.time) }
+  expect coach.advice(game).starts_with(words)
+
+  game.gather()
+  for _ in 0..12 { game.advance(0.05) }
+  game.release()
+  coach.notice(:leapt, game.time)
+  expect not coach.advice(game).contains("fish")
 }

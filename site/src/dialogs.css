@@ -28,6 +28,7 @@ li { margin: 0 }
 .sound { background: #f3f9fd }
 .fragile { background: #a9d6ec }
 .thin { background: #4d7396 }
+.legend :global(svg) { flex: none; width: 28px; height: 22px; color: #ff6fb0 }
 
 .keys {
   display: flex;
@@ -64,7 +65,7 @@ li { margin: 0 }
 .choices button:not(.primary):hover { background: rgb(255 255 255 / 0.14) }
 
 /* On a small screen it all closes up, so that the five choices show without scrolling. */
-@media (width < 420px), (height < 560px) {
+@media (width < 420px), (height < 600px) {
   .panel { padding: 14px; font-size: 0.85rem }
   h2 { font-size: 1.5rem }
   p, .legend, .keys, .feats, .choices { margin-block: 10px 0 }
@@ -73,9 +74,14 @@ li { margin: 0 }
   .choices button { padding-inline: 6px }
 }
 
-@media (width >= 540px) and (height < 560px) {
+@media (width >= 540px) and (height < 600px) {
   .panel { width: min(640px, calc(100vw - 24px)) }
   .legend { display: flex; flex-wrap: wrap; justify-content: center; gap: 4px 16px }
   .choices { display: flex }
   .choices button { flex: auto }
+}
+
+@media (height < 360px) {
+  p, .legend, .keys, .choices { margin-top: 5px }
+  .legend, .keys { row-gap: 2px }
 }

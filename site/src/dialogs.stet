@@ -3,6 +3,7 @@ import icons { Icon }
 import widgets/dialog
 import widgets/shortcuts
 import ./attempt { Attempt }
+import ./fish { fish_kilos }
 import ./game { Ending, Game }
 import ./keys
 import ./records { Feat, has_achieved }
@@ -23,6 +24,7 @@ pub view PauseDialog() {
       <li><span class="swatch sound"></span>"White ice bears twice her load."</li>
       <li><span class="swatch fragile"></span>"Blue ice won’t hold if it’s halved."</li>
       <li><span class="swatch thin"></span>"Dark ice won’t hold at all."</li>
+      <li><Icon name={icons.fish}/>"Bring the fish home, if you like. It’s {fish_kilos} kg."</li>
     </ul>
     <shortcuts.Sheet class="keys" commands={keys.commands}/>
     <div class="choices">
@@ -91,7 +93,10 @@ fn summary(ending: Ending, attempt: Attempt) -> Text {
 fn outcome_of(ending: Ending, game: Game) -> Text {
   cubs = "Cubs home: {game.family.home_count()} of {game.family.members.size}."
   match ending {
-    :all_home => "It took {game.leaps} leaps and {game.swims.with_noun("swim", "swims")}."
+    :all_home => {
+      supper = if game.fish == :at_den { " There's fish for supper." } else { "" }
+      "It took {game.leaps} leaps and {game.swims.with_noun("swim", "swims")}.{supper}"
+    }
     :too_cold => "{cubs} After {game.swims} swims she has to curl up and dry off. Wait for green before you let go."
     :too_little_ice => "{cubs} No floe is left that bears {game.family.heaviest_load_to_come()} kg. Try fetching the heaviest cub first."
   }

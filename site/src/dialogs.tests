@@ -15,3 +15,8 @@ test "the result says how many leaps were taken back, after a win or a loss" {
     == "It took 8 leaps and 0 swims. 1 leap was taken back."
   expect summary(:too_cold, won(8, 3, taken_back: 4)).ends_with("let go. 4 leaps were taken back.")
 }
+
+test "a loss doesn't mention the fish, even if it's at the den" {
+  lost = Attempt(game_with([slab(60, 60, vec(0, 0))], fish: :at_den))
+  expect not summary(each(Ending.too_cold, Ending.too_little_ice), lost).contains("fish")
+}

@@ -181,9 +181,9 @@ pub fn aiming_at(target: Vec, take floes: List<Floe>, has_cub: Bool = false) -> 
   game
 }
 
-// A game that she has won with these figures.
+// A game that she has won with these figures, and without the fish.
 pub fn won_after(leaps: Int, swims: Int) -> Game {
-  var game = game_with([spare_floe()])
+  var game = game_with([spare_floe()], fish: lying_at(vec(0, 250), [spare_floe()]))
   _ = game.family.pick_up(0)
   _ = game.family.put_down()
   Game { ..game, leaps, swims }

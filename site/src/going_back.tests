@@ -101,21 +101,25 @@ test "with no leap to take back, Z leaves a jump and a dialog alone, and no dial
   expect leaps(twin) == "0 / 8" and not tab.is_visible("Paused")
 }
 
-test "all five choices and both keys show in the pause dialog, without scrolling" {
+test "all five choices, both keys and the fish show in the pause dialog, without scrolling" {
   var twin = Twin(width: 480, height: 400)
   hold_for(edit twin, 12)
   tab = twin.tab
   tab.click("Pause")
   tab.set_frame_rate(1)
   wait(1s)
-  for (width, height) in [(320, 568), (375, 553), (420, 560), (568, 320), (800, 360), (900, 560)] {
+  for (width, height) in [
+    (320, 568), (375, 553), (420, 560), (568, 320), (800, 360), (900, 560), (420, 600), (900, 600),
+  ] {
     tab.resize(width, height)
     panel = tab.bounding_box(css("dialog"))
-    parts = tab.bounding_boxes(css("dialog h2, dialog dt, dialog button"))
-    expect parts.size == 11
+    parts = tab.bounding_boxes(css("dialog h2, dialog li, dialog dt, dialog button"))
+    expect parts.size == 15 and tab.has_text(css(".legend"), "Bring the fish home")
+
+    // Its padding of at least 14 pixels has to show too, or it would scroll.
     for part in parts {
       expect panel.x <= part.x and part.x + part.width <= panel.x + panel.width
-      expect panel.y <= part.y and part.y + part.height <= panel.y + panel.height
+      expect panel.y <= part.y and part.y + part.height + 14.0 <= panel.y + panel.height
     }
   }
 }
@@ -229,7 +233,8 @@ test "a win after a swim was taken back earns two stars, and is final" {
   tab.click("Carry on")
   wait(1.3s)
   tab.press("z")
-  expect tab.texts(css("#summary")) == ["It took 8 leaps and 0 swims. 1 leap was taken back."]
+  expect tab.texts(css("#summary"))
+    == ["It took 8 leaps and 0 swims. There's fish for supper. 1 leap was taken back."]
   expect tab.texts(css(".feats li:not(.earned)")) == ["Missed: Dry paws"]
   expect choices(tab) == ["On to Alder Bend", "Play again", "All rivers"]
   expect tab.stored(:local, "records") == `{"stars":{"first_thaw":2}}`

@@ -84,6 +84,7 @@ test "she picks the fish up by landing on its piece, and Z puts it back on the w
   fetch_fish(edit twin)
   expect shows_fish_in_mouth(twin) and load(twin) == "7 kg"
   expect not shows_fish_at(twin, twin.game.ice.place_of(spot))
+  expect twin.tab.is_visible("She has the fish! It adds 1 kg until she leaves it at the den.")
 
   twin.tab.press("z")
   twin.game = twin.at_last_press
@@ -114,6 +115,8 @@ test "she carries the fish as well as Pip, and it costs no star" {
   play_until(edit twin, game => game.ending() is not none)
   expect load(twin) == "6 kg" and shows_fish_at_den(twin) and not shows_fish_on_back(twin)
   wait(1.3s)
+  expect twin.tab.texts(css("#summary"))
+    == ["It took 8 leaps and 0 swims. There's fish for supper."]
   expect twin.tab.stored(:local, "records") == `{"stars":{"first_thaw":3}}`
 }
 
