@@ -83,6 +83,10 @@ pub fn Floe.split(self, crack: Crack, paws: Point) -> (Floe, Floe) {
     result.0.shape.covers(paws) and not result.1.shape.covers(paws)
   }
 
+  claim every point: Point {
+    if @shape.covers(point) { result.0.shape.covers(point) != result.1.shape.covers(point) }
+  }
+
   (hers, other) = @shape.split_under(crack, paws)
   (@piece(hers), @piece(other))
 }

@@ -102,6 +102,13 @@ pub fn Ice.split(edit self, footing: Footing, crack: Crack) {
   claim @is_under(footing) and not @floes[before.size].shape.covers(footing.paws)
   claim every i, floe in before { i == footing.floe or identical(@floes[i], floe) }
 
+  // Whatever else lay on that floe is now on just one of its pieces.
+  claim every point: Point {
+    if before[footing.floe].shape.covers(point) {
+      @floes[footing.floe].shape.covers(point) != @floes[before.size].shape.covers(point)
+    }
+  }
+
   (hers, other) = @floes[footing.floe].split(crack, footing.paws)
   @floes[footing.floe] = hers
   @floes.push(other)

@@ -38,7 +38,7 @@ pub fn Game.advance(edit self, seconds: F64) {
   // Any other leap ends as the rules of a landing say, on the ice as it lies at that moment.
   claim if old @fox is :leaping(leap) and @fox is not :leaping(_) {
     if leap.footing is not none or @river.bank_at(leap.to) is none {
-      @has_come_down(leap, @ice_at_end_of(leap, old @ice, seconds))
+      @has_come_down(leap, @ice_at_end_of(leap, old @ice, seconds), old @load())
     }
   }
 
@@ -81,6 +81,23 @@ pub fn Game.advance(edit self, seconds: F64) {
     @fox is :riding(after) and after.footing.floe == before.footing.floe
   }
 
+  // The fish keeps its spot of ice until she lands on the piece that has it, and picks it up.
+  claim if old @fish is :on_ice(before) {
+    match @fish {
+      :on_ice(after) => @is_same_spot(before, after, old @ice)
+      :carried => old @fox is :leaping(_)
+        and @fox is :riding(perch)
+        and @is_same_spot(before, Footing { ..before, floe: perch.footing.floe }, old @ice)
+      :at_den => false
+    }
+  }
+
+  // She keeps hold of it until she's at the den, and there it stays.
+  claim if old @fish is not :on_ice(_) {
+    is_at_den = @fox is :watching(lookout) and lookout.bank == :home
+    @fish == if is_at_den { Fish.at_den } else { old @fish }
+  }
+
   if seconds == 0.0 { return }
   @time += seconds
   @held_seconds = @held_seconds.map(held => held + seconds)
@@ -102,19 +119,30 @@ spec fn Game.can_stand_on(self, footing: Footing) -> Bool {
   @ice.is_under(footing) and @ice.floes[footing.floe].bears(@load())
 }
 
+// It's the same point of the same floe, or of a piece that has just broken off that floe.
+spec fn Game.is_same_spot(self, before: Footing, after: Footing, earlier: Ice) -> Bool {
+  @ice.is_under(after)
+    and after.paws == before.paws
+    and (after.floe == before.floe
+      or (after.floe == earlier.floes.size
+        and @ice.floes[before.floe].shape.area + @ice.floes[after.floe].shape.area
+          == earlier.floes[before.floe].shape.area))
+}
+
 // Where the ice has drifted to as she comes down, at the end of a step that began with `earlier`.
 spec fn Game.ice_at_end_of(self, leap: Leap, earlier: Ice, seconds: F64) -> Ice {
   earlier.drifted(@river, @time, min(seconds, leap.duration - leap.elapsed), leap.footing?.floe)
 }
 
 // She hits the floe that she aimed for, or else any that has drifted under her. That one splits in
-// two, whether or not it then sinks her, and she rides just if her piece bears the load. If she
-// hits none, or finds no crack in it, she swims and every shape is left alone.
-spec fn Game.has_come_down(self, leap: Leap, before: Ice) -> Bool {
+// two, whether or not it then sinks her, and she rides just if her piece bears the load that she
+// leapt with, so picking up the fish never sinks her. If she hits none, or finds no crack in it,
+// she swims and every shape is left alone.
+spec fn Game.has_come_down(self, leap: Leap, before: Ice, load: Int) -> Bool {
   hit = if leap.footing is none { before.footing_at(leap.to) } else { leap.footing }
   if hit is some(footing) and before.crack_from(leap.from, footing) is not none {
     is_split_under(before, @ice, footing)
-      and if @can_stand_on(footing) {
+      and if @ice.floes[footing.floe].bears(load) {
         @fox is :riding(perch) and perch.footing == footing
       } else {
         @fox is :swimming(_)
@@ -129,7 +157,7 @@ fn Game.turning_speed(self) -> F64 {
 }
 
 fn Game.ride(edit self, perch: Perch, seconds: F64) {
-  proved require @can_stand_on(perch.footing)
+  proved require @fox is :riding(current) and identical(current, perch)
 
   spin = perch.spin + (@turning_speed() - perch.spin) * seconds * 8.0
   @ice.set_spin(perch.footing.floe, spin)
