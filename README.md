@@ -57,17 +57,24 @@ These are about play as it goes forward.
 
 - A split makes exactly two closed outlines, whose areas add up to the original's. Each has some area, so each is smaller than the whole. A split leaves every other floe alone, so the river always has the area of ice that it began with.
 - Any point of the original is on just one of the two pieces. She's left on the piece that her paws are on.
-- Whenever she rides a floe, her paws are on it, and it's large enough for her and any cub that she carries. After a crack, she stays dry exactly when her piece is that large.
+- Whenever she rides a floe, her paws are on it, and it's large enough for her load: herself, and any cub or fish that she carries. After a crack, she stays dry exactly when her piece bears the load that she leapt with.
 - She stays on that piece until she leaps, however it's jostled. She can't get onto ice without making one more piece, and no ice changes shape except at the end of a leap.
 - Letting go makes the leap that was planned. A leap at a bank ends on that spot of the bank, even if a floe is touching it, and cracks nothing.
 - A leap that ends in open water is a swim, and leaves every shape alone. A landing in which a crack is found splits just the floe that she hit, in two, whether she then rides it or sinks.
-- A forecast of ice is called safe exactly when the piece under her paws would bear her and any cub. A forecast of water never is, and a bank is only forecast for a leap that ends there.
+- A forecast of ice is called safe exactly when the piece under her paws would bear her load. A forecast of water never is, and a bank is only forecast for a leap that ends there.
 - She carries one cub at most, and keeps hold of it on the river. Each fall counts as one swim.
 - Only a leap gets her across: a swim or a trot ends on the bank that it set out for.
 - She only takes a cub up on the far bank, and only lets go of it once it's home. The number of cubs that are home never falls, and only rises when she trots home carrying one.
 - A game only ends when she's at rest on a bank. There it's won exactly when every cub is home. Otherwise it's lost exactly when she has had three swims, or no floe could bear her with the heaviest cub that's still away.
 - Only a win earns stars: one, another for no swims with nothing taken back, and another for keeping to par. Recording a game never takes away a star.
 - A frame that takes no time changes nothing in the game.
+
+These are about the fish.
+
+- There's just one, and while it's on the ice, its point is on the floe that it's said to lie on. The floe that's chosen for it is a smallest one that bears 12 kg.
+- Until she picks it up, it keeps that point, on the same floe or on the piece that has just broken off it.
+- She only picks it up by landing on the piece that has it and riding that. She only leaves it lying on her piece if that couldn't bear 1 kg more. It adds 1 kg to her load exactly while she has it.
+- She keeps it until she's at rest on the home bank, and from then on it's at the den. That she only rests there at the den is only tested.
 
 And these are about going back.
 
@@ -80,7 +87,7 @@ And these are about going back.
 **Checked as it runs**
 
 - Both pieces have some area because each crack is checked before it's used. If none is found, or it fails that check, she falls in and the floe stays whole, and the forecast shows water. That this never happens is only tested.
-- An outline that a river starts with has to have some area, or the page panics. A test starts all six rivers.
+- An outline that a river starts with has to have some area, and the fish has to start on ice, or the page panics. A test starts all six rivers.
 
 **Only tested**
 
@@ -92,6 +99,8 @@ The proofs take these on trust.
 - A leap at ice makes the very pieces that were forecast, at steady and at uneven frame rates, and neither jumps as it breaks off.
 - Where she is as she trots and swims. The proofs only know which bank she's at or making for. The tests see that she trots on land, swims in water, and gets there.
 - That she turns, and fetches the nearest cub.
+- That the fish starts halfway to the edge, and doesn't jump as its ice cracks. Also that the ice drifts and cracks just as it would with no fish on it.
+- Where the fish is drawn, on the ice, with her and at the den, and that it's clear of its floe's number on a small phone. Also what the advice and the dialogs say of it.
 - The current and the jostling, which keep the ice in the pool.
 - Going back gives the same game as playing again from the start without what was taken back. That's tested on generated sequences of presses, waits and trips.
 - Hurry. It takes the usual step up to three times a frame, so all that's proved of a step holds for it. That it takes three, or one while she jumps, is tested by comparing a page that hurries with one that waits, at 20 and 60 frames a second.
@@ -105,11 +114,12 @@ Nothing checks the scenery, or how the sounds sound.
 
 **Where the brief was silent**
 
-- A game that can't be won goes on while any floe bears her with the heaviest cub, even if that floe is out of reach or couldn't take a crack.
+- A game that can't be won goes on while any floe bears her with the heaviest cub, even if that floe is out of reach, couldn't take a crack, or couldn't bear the fish too.
 - The rocks don't hold her. A leap at them, or past them, is a swim.
 - The thin tip of a large floe is water. It doesn't crack, and the mark is red there.
 - Too small a piece sinks her, even where its floe has carried her landing over the shore.
 - The advice mentions Take back from a swim until her next leap. After 15 seconds of the game's time without a leap it mentions Hurry, and after 25 it suggests starting over too.
+- She carries the fish in her mouth, or across her back if a cub is there. It's drawn larger than life on a small screen, and a floe's number moves aside for it.
 - The crack passes just beside her paws, on the side away from the floe's middle.
 - Her paws need a little room. A leap that only just misses a floe scrambles onto it, and a scrap or a tip that's too narrow for her paws counts as water.
 - She allows for a floe's drift, and lands on the spot that was marked. If she leaps at water and ice drifts under her, she lands on that.
@@ -125,7 +135,7 @@ Everything is in site/src.
 |-|-|
 | outline, fracture, floe, ice | Exact shapes, where they crack, and all the ice on a river |
 | river, drift | The banks, the current and the jostling |
-| family, fox, game, moves, forecast | The rules of play |
+| family, fish, fox, game, moves, forecast | The rules of play |
 | attempt | A game with the moments that it can go back to |
 | level, records, coach, autopilot | The six rivers, the stars, the advice, and the player behind the title |
 | session, keys, sound | The page's state, its input and its sounds |
