@@ -23,6 +23,8 @@ fn open_river(level: Level = :first_thaw, width: Int = 480, height: Int = 400) -
 
 fn is_pink(color: TestColor) -> Bool { color.r > 235 and color.g < 140 and 155 < color.b < 200 }
 
+fn is_ink(color: TestColor) -> Bool { color.r < 110 and color.g < 150 and 120 < color.b < 180 }
+
 fn shows_fish_at(twin: Twin, place: Vec) -> Bool { is_pink(color_at(twin, place)) }
 
 fn place_on_ice(game: Game) -> Vec { game.ice.place_of(spot_of_fish(game)) }
@@ -101,6 +103,12 @@ test "if she lands on the other piece, the fish drifts off without her" {
   pass(edit twin, 60)
   expect twin.game.fox is :riding(_) and spot_of_fish(twin.game).floe == 22
   expect shows_fish_at(twin, place_on_ice(twin.game)) and load(twin) == "6 kg"
+
+  // The fish has pushed its piece's number toward the water, so that has a pale halo.
+  labels = capacity_labels(Camera(twin.window, twin.game.river), twin.game, none)
+  number = labels.last() else panic("no floe has a number")
+  colors = colors_around(twin, number.place, 5)
+  expect number.words == "8" and colors.any(is_ink) and colors.count(color => color.r > 235) > 10
 }
 
 test "she carries the fish as well as Pip, and it costs no star" {
@@ -144,8 +152,6 @@ test "she swims home with the fish, and it stays at the den as she sets out agai
   play_until(edit twin, game => game.fox is :riding(_))
   expect shows_fish_at_den(twin) and load(twin) == "6 kg"
 }
-
-fn is_ink(color: TestColor) -> Bool { color.r < 110 and color.g < 150 and 120 < color.b < 180 }
 
 // The colors on rings round a place, out to this many pixels.
 fn colors_around(twin: Twin, place: Vec, pixels: Int) -> List<TestColor> {

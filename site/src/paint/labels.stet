@@ -14,7 +14,14 @@ import ../plane { Vec, direction, vec }
 const typeface = "ui-rounded, system-ui, sans-serif"
 
 // A floe's number, which fits within `radius` of its place. Both are in the river's units.
-pub data Label { words: Text, place: Vec, radius: F64, is_on_dark_ice: Bool, is_ridden: Bool }
+pub data Label {
+  words: Text,
+  place: Vec,
+  radius: F64,
+  is_on_dark_ice: Bool,
+  is_ridden: Bool,
+  is_off_middle: Bool,
+}
 
 fn number_size(camera: Camera) -> F64 { max(15.0 * camera.scale, 11.0) }
 
@@ -35,8 +42,16 @@ pub fn capacity_labels(camera: Camera, game: Game, outlook: Forecast?) -> List<L
       fish?.make_room(floe.motion.position, radius) else floe.motion.position
     }
 
+    is_off_middle = place != floe.motion.position
     is_on_dark_ice = not floe.bears(game.load())
-    labels.push(Label { words: "{floe.capacity()}", place, radius, is_on_dark_ice, is_ridden })
+    labels.push(Label {
+      words: "{floe.capacity()}",
+      place,
+      radius,
+      is_on_dark_ice,
+      is_ridden,
+      is_off_middle,
+    })
   }
 
   labels
@@ -67,8 +82,8 @@ pub fn paint_capacities(pen: Pen, camera: Camera, labels: [Label]) {
   for label in labels {
     color = if label.is_on_dark_ice { "#d7eefc" } else { "#2f628c" }
 
-    // On a small floe, a number that's beside her can hang over the water.
-    halo = if label.is_ridden { "#f3f9fd" } else { none }
+    // On a small floe, a number that's beside her or the fish can hang over the water.
+    halo = if label.is_off_middle and not label.is_on_dark_ice { "#f3f9fd" } else { none }
     write(pen, label.words, camera.to_screen(label.place), color, halo: halo)
   }
 }
