@@ -150,7 +150,7 @@ test "starting afresh forgets what was taken back, and Hurry costs no star" {
   play_until(edit twin, game => game.fox is :trotting(way) and way.bank == :home)
   tab.key_down("f")
   wait(3s)
-  expect tab.texts(css("#summary")) == ["It took 8 leaps and 0 swims."]
+  expect tab.texts(css("#summary")) == ["It took 8 leaps and 0 swims. There's fish for supper."]
   expect tab.stored(:local, "records") == `{"stars":{"first_thaw":3}}`
 }
 
