@@ -59,9 +59,9 @@ These are about play as it goes forward.
 - Any point of the original is on just one of the two pieces. She's left on the piece that her paws are on.
 - Whenever she rides a floe, her paws are on it, and it's large enough for her load: herself, and any cub or fish that she carries. After a crack, she stays dry exactly when her piece bears the load that she leapt with.
 - She stays on that piece until she leaps, however it's jostled. She can't get onto ice without making one more piece, and no ice changes shape except at the end of a leap.
-- Letting go makes the leap that was planned. A leap at a bank ends on that spot of the bank, even if a floe is touching it, and cracks nothing.
-- A leap that ends in open water is a swim, and leaves every shape alone. A landing in which a crack is found splits just the floe that she hit, in two, whether she then rides it or sinks.
-- A forecast of ice is called safe exactly when the piece under her paws would bear her load. A forecast of water never is, and a bank is only forecast for a leap that ends there.
+- Letting go makes the leap that she was aiming. A leap at a bank ends on that spot of the bank, even if a floe is touching it, and cracks nothing.
+- A leap that ends in open water is a swim, and cracks nothing. A landing that cracks the ice splits just the floe that she hit, in two, whether she then rides it or sinks.
+- The forecast, which is the green or red that you see as you hold, calls ice safe exactly when the piece that it shows would bear her load. It never calls water safe, and only shows a bank for a leap that ends there. That she then gets the piece that it showed, so that green ice never sinks her, is only tested.
 - She carries one cub at most, and keeps hold of it on the river. Each fall counts as one swim.
 - Only a leap gets her across: a swim or a trot ends on the bank that it set out for.
 - She only takes a cub up on the far bank, and only lets go of it once it's home. The number of cubs that are home never falls, and only rises when she trots home carrying one.
@@ -71,15 +71,16 @@ These are about play as it goes forward.
 
 These are about the fish.
 
-- There's just one, and while it's on the ice, its point is on the floe that it's said to lie on. The floe that's chosen for it is a smallest one that bears 12 kg.
-- Until she picks it up, it keeps that point, on the same floe or on the piece that has just broken off it.
-- She only picks it up by landing on the piece that has it and riding that. She only leaves it lying on her piece if that couldn't bear 1 kg more. It adds 1 kg to her load exactly while she has it.
+- There's just one, and it's never lost in the water. It starts on the smallest floe that bears 12 kg.
+- Until she picks it up, it stays on the same spot of ice, however often that ice is split.
+- She only picks it up by landing on its piece and staying dry. She only leaves it lying on her piece if that couldn't bear 1 kg more. It adds 1 kg to her load exactly while she has it.
 - She keeps it until she's at rest on the home bank, and from then on it's at the den. That she only rests there at the den is only tested.
 
 And these are about going back.
 
-- The game is kept as it was when she began to gather each leap, and nothing is kept for a tap or a called-off jump. Take back restores exactly the last one kept, and leaves the earlier ones as they were.
-- Back to the den restores the first one that has as many cubs home as the last. That she's at the den then is only tested.
+- A snapshot of the game is kept from when she began to gather each leap, and none for a tap or a called-off jump. That it has everything just as it was, such as the swims, the cubs and the fish, is only tested.
+- Take back restores exactly the last snapshot, and leaves the earlier ones as they were.
+- Back to the den restores the first snapshot that has as many cubs home as the last. That she's at the den then is only tested.
 - Afterwards she's free to leap, with nothing gathered, and the river has the area of ice that it began with. If she's on a floe, it's under her paws and bears her load.
 - With no leap, or after a win, going back changes nothing. Otherwise the game is left still, and no frame moves a game that's still.
 - Each leap that's taken back leaves the count of leaps, and joins the count of those taken back.
