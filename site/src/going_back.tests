@@ -1,10 +1,8 @@
 // Take back and Back to the den, on the page. A twin goes back by being given an earlier game.
 import test_tabs { BrowserTab, css, open_blank_tab, wait }
-import ./attempt { is_aimed_at_water }
 import ./level { Level }
 import ./twin {
-  Twin, color_at, figures, hold_for, is_fur, pass, pass_until, play_until, press, release,
-  rim_colors,
+  Twin, color_at, figures, hold_for, is_fur, pass, play_until, press, release, rim_colors, swim,
 }
 
 with test_tabs
@@ -16,14 +14,6 @@ fn leaps(twin: Twin) -> Text { figures(twin.tab)[1] }
 fn choices(tab: BrowserTab) -> List<Text> { tab.texts(css("dialog button")) }
 
 fn choose(tab: BrowserTab, choice: Str) { tab.click(css("dialog button", text: choice)) }
-
-// She leaps at open water, and swims back to the bank.
-fn swim(edit twin: Twin) {
-  press(edit twin)
-  pass_until(edit twin, is_aimed_at_water)
-  release(edit twin)
-  pass_until(edit twin, game => game.fox is :watching(_))
-}
 
 test "Z takes a leap back, the river waits, and the same hold then makes the same pieces" {
   set_time_limit(120s)

@@ -1,6 +1,7 @@
 // Which presses the buttons act on, in play and in the two dialogs.
-import test_tabs { BrowserTab, css }
-import ./twin { Twin, figures, hold_for, pass }
+import test_tabs { BrowserTab, css, wait }
+import ./plane { Vec, vec }
+import ./twin { Twin, figures, hold_for, pass, play_until, swim }
 
 with test_tabs
 
@@ -25,4 +26,77 @@ test "a mouse that's pressed on Pause or Mute, and let go over Take back, presse
 
   tab.click("Take back")
   expect leaps(tab) == "0 / 8"
+}
+
+type Screen = playing | paused | lost | won
+
+// A game in which every button of this screen has something to do.
+fn showing(screen: Screen) -> Twin {
+  var twin = on_a_phone()
+  match screen {
+    :playing | :paused => for _ in 0..2 { swim(edit twin) }
+    :lost => for _ in 0..3 { swim(edit twin) }
+    :won => play_until(edit twin, game => game.ending() is not none)
+  }
+
+  if screen == :paused { twin.tab.press("escape") }
+  if screen is :lost | :won { wait(1.3s) }
+  expect (open_dialog(twin.tab) is none) == (screen == :playing)
+  twin
+}
+
+fn middles(tab: BrowserTab, selector: Str) -> List<Vec> {
+  tab.bounding_boxes(css(selector)).map(it => vec(it.x + it.width / 2.0, it.y + it.height / 2.0))
+}
+
+// These are found on the page, so a button that's added later is tried too.
+fn buttons(tab: BrowserTab) -> List<Vec> {
+  middles(tab, if open_dialog(tab) is none { "button" } else { "dialog button" })
+}
+
+// These go by a place in the window, whatever is there.
+fn point(tab: BrowserTab, place: Vec) { tab.point_at(css("main"), place.x, place.y) }
+
+fn touch(tab: BrowserTab, place: Vec, finger: Int = 1) {
+  tab.finger_down(css("main"), place.x, place.y, finger: finger)
+}
+
+fn slide(tab: BrowserTab, place: Vec) { tab.finger_move(css("main"), place.x, place.y) }
+
+test "no button acts on a press that begins or ends anywhere else" {
+  set_time_limit(180s)
+  tab = showing(each(Screen.all)).tab
+  before = tab.screen()
+  places = buttons(tab) + middles(tab, if open_dialog(tab) is none { "canvas" } else { "h2" })
+  for from in places {
+    for to in places.filter(place => place != from) {
+      point(tab, from)
+      tab.pointer_down()
+      point(tab, to)
+      tab.pointer_up()
+      expect tab.screen() == before
+
+      touch(tab, from)
+      slide(tab, to)
+      tab.finger_up()
+      expect tab.screen() == before
+    }
+  }
+}
+
+test "a press that Take back was grayed for takes nothing back" {
+  var twin = on_a_phone()
+  tab = twin.tab
+  place = middles(tab, "button:disabled")[0]
+  is_mouse = each(true, false)
+  if is_mouse {
+    point(tab, place)
+    tab.pointer_down()
+  } else {
+    touch(tab, place)
+  }
+
+  hold_for(edit twin, 12)
+  if is_mouse { tab.pointer_up() } else { tab.finger_up() }
+  expect leaps(tab) == "1 / 8"
 }

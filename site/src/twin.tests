@@ -2,6 +2,7 @@
 // compare what the page shows with what the twin says is so. The page also gets a frame that takes
 // no time at each step of a test, which changes nothing, so the two agree however long they play.
 import test_tabs { BrowserTab, TestColor, css, open_blank_tab, role, wait }
+import ./attempt { is_aimed_at_water }
 import ./autopilot { Autopilot }
 import ./fracture { to_vec }
 import ./game { Game }
@@ -111,4 +112,12 @@ pub fn pass_until(edit twin: Twin, is_done: fn(Game) -> Bool) {
   }
 
   wait(50ms * frames)
+}
+
+// She leaps at open water, and swims back to the bank.
+pub fn swim(edit twin: Twin) {
+  press(edit twin)
+  pass_until(edit twin, is_aimed_at_water)
+  release(edit twin)
+  pass_until(edit twin, game => game.fox is :watching(_))
 }
