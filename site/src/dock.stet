@@ -1,5 +1,6 @@
 // The foot of the screen: the advice, with a button under each thumb.
 import icons { Icon }
+import ./button { Button }
 import ./session
 
 pub view Dock() {
@@ -10,23 +11,15 @@ pub view Dock() {
   </footer>
 }
 
-// A tap makes no click while another finger is down, so this listens for the pointer itself. That
-// leaves the clicks that no pointer made, such as Enter's.
 view TakeBackButton() {
-  <button
+  <Button
     class="plain"
     aria-keyshortcuts="z"
     disabled={not session.can_go_back}
-    on.pointerup={if event.button == 0 and is_inside(event) { session.go_back(:leap) }}
-    on.click={if event.click_count == 0 { session.go_back(:leap) }}
+    on.press={session.go_back(:leap)}
   >
     <Icon name={icons.undo_2}/>"Take back"
-  </button>
-}
-
-// A finger that has slid off a button still reports to it.
-fn is_inside(event: PointerEvent) -> Bool {
-  0.0 <= event.x <= event.width and 0.0 <= event.y <= event.height
+  </Button>
 }
 
 view HurryButton() {

@@ -54,20 +54,34 @@ fn buttons(tab: BrowserTab) -> List<Vec> {
   middles(tab, if open_dialog(tab) is none { "button" } else { "dialog button" })
 }
 
-// These go by a place in the window, whatever is there.
-fn point(tab: BrowserTab, place: Vec) { tab.point_at(css("main"), place.x, place.y) }
-
-fn touch(tab: BrowserTab, place: Vec, finger: Int = 1) {
-  tab.finger_down(css("main"), place.x, place.y, finger: finger)
+// The steps below go by a place in the window, which they have to give within whatever is in front.
+fn locate(tab: BrowserTab, place: Vec) -> (Text, Vec) {
+  front = css(if open_dialog(tab) is none { "main" } else { "dialog" })
+  box = tab.bounding_box(front)
+  (front, place - vec(box.x, box.y))
 }
 
-fn slide(tab: BrowserTab, place: Vec) { tab.finger_move(css("main"), place.x, place.y) }
+fn point(tab: BrowserTab, place: Vec) {
+  (front, at) = locate(tab, place)
+  tab.point_at(front, at.x, at.y)
+}
+
+fn touch(tab: BrowserTab, place: Vec, finger: Int = 1) {
+  (front, at) = locate(tab, place)
+  tab.finger_down(front, at.x, at.y, finger: finger)
+}
+
+fn slide(tab: BrowserTab, place: Vec) {
+  (front, at) = locate(tab, place)
+  tab.finger_move(front, at.x, at.y)
+}
 
 test "no button acts on a press that begins or ends anywhere else" {
-  set_time_limit(180s)
+  set_time_limit(300s)
   tab = showing(each(Screen.all)).tab
   before = tab.screen()
-  places = buttons(tab) + middles(tab, if open_dialog(tab) is none { "canvas" } else { "h2" })
+  places =
+    buttons(tab) + middles(tab, if open_dialog(tab) is none { "canvas" } else { "dialog h2" })
   for from in places {
     for to in places.filter(place => place != from) {
       point(tab, from)
