@@ -1,7 +1,7 @@
 // Which presses the buttons act on, in play and in the two dialogs.
 import test_tabs { BrowserTab, css, wait }
 import ./plane { Vec, vec }
-import ./twin { Twin, figures, hold_for, pass, play_until, swim }
+import ./twin { Twin, figures, hold_for, pass, play_until, river, swim }
 
 with test_tabs
 
@@ -113,4 +113,40 @@ test "a press that Take back was grayed for takes nothing back" {
   hold_for(edit twin, 12)
   if is_mouse { tab.pointer_up() } else { tab.finger_up() }
   expect leaps(tab) == "1 / 8"
+}
+
+test "a finger that's on the river as a loss's result opens presses nothing in it" {
+  set_time_limit(180s)
+  (x, hold) = (each(111.0, 279.0), each(300ms, 2.5s))
+  var twin = on_a_phone()
+  tab = twin.tab
+  for _ in 0..3 { swim(edit twin) }
+  wait(1s)
+  tab.finger_down(river(), x, 430)
+  wait(hold)
+  tab.finger_up()
+  expect open_dialog(tab) == "Too cold to go on" and leaps(tab) == "3 / 8"
+
+  tab.tap("Try again")
+  expect open_dialog(tab) is none and leaps(tab) == "0 / 8"
+}
+
+test "nor does it after a win, where Space goes on to the next river" {
+  set_time_limit(180s)
+  earlier = showing(:won).tab
+  [place] = middles(earlier, "dialog .primary") else panic("one button is highlighted")
+  expect earlier.texts(css("dialog .primary")) == ["On to Alder Bend"]
+  earlier.close()
+
+  var twin = on_a_phone()
+  tab = twin.tab
+  play_until(edit twin, game => game.ending() is not none)
+  wait(1s)
+  tab.finger_down(river(), place.x, place.y)
+  wait(300ms)
+  tab.finger_up()
+  expect open_dialog(tab) == "Safe in the den"
+
+  tab.press("space")
+  expect tab.texts(css("h1")) == ["2 Alder Bend"] and leaps(tab) == "0 / 17"
 }
