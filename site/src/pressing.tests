@@ -76,6 +76,18 @@ fn slide(tab: BrowserTab, place: Vec) {
   tab.finger_move(front, at.x, at.y)
 }
 
+type Pointer = mouse | finger
+
+fn put_down(tab: BrowserTab, pointer: Pointer, place: Vec) {
+  if pointer == :finger { return touch(tab, place) }
+  point(tab, place)
+  tab.pointer_down()
+}
+
+fn let_go(tab: BrowserTab, pointer: Pointer) {
+  if pointer == :finger { tab.finger_up() } else { tab.pointer_up() }
+}
+
 test "no button acts on a press that begins or ends anywhere else" {
   set_time_limit(300s)
   tab = showing(each(Screen.all)).tab
@@ -101,17 +113,10 @@ test "no button acts on a press that begins or ends anywhere else" {
 test "a press that Take back was grayed for takes nothing back" {
   var twin = on_a_phone()
   tab = twin.tab
-  place = middles(tab, "button:disabled")[0]
-  is_mouse = each(true, false)
-  if is_mouse {
-    point(tab, place)
-    tab.pointer_down()
-  } else {
-    touch(tab, place)
-  }
-
+  pointer = each(Pointer.all)
+  put_down(tab, pointer, middles(tab, "button:disabled")[0])
   hold_for(edit twin, 12)
-  if is_mouse { tab.pointer_up() } else { tab.finger_up() }
+  let_go(tab, pointer)
   expect leaps(tab) == "1 / 8"
 }
 
@@ -149,4 +154,25 @@ test "nor does it after a win, where Space goes on to the next river" {
 
   tab.press("space")
   expect tab.texts(css("h1")) == ["2 Alder Bend"] and leaps(tab) == "0 / 17"
+}
+
+test "a press that began before a dialog opened does nothing in it, and doesn't move its focus" {
+  set_time_limit(300s)
+  (screen, pointer) = (each(Screen.paused, Screen.lost), each(Pointer.all))
+  var twin = showing(screen)
+  tab = twin.tab
+
+  // The river is pressed wherever a part of the dialog will be, and above it.
+  for place in middles(tab, "button, dialog h2") + [vec(111, 80)] {
+    tab.press("z")
+    twin.game = twin.at_last_press
+    swim(edit twin)
+    put_down(tab, pointer, place)
+    if screen == :paused { tab.press("escape") } else { wait(1.3s) }
+
+    before = (tab.texts(css("dialog")), tab.texts(css("dialog button:focus")), figures(tab))
+    expect before.0.size == 1 and before.1.size == 1
+    let_go(tab, pointer)
+    expect (tab.texts(css("dialog")), tab.texts(css("dialog button:focus")), figures(tab)) == before
+  }
 }
