@@ -23,7 +23,13 @@ fn animate(canvas: HTMLCanvasElement) {
 }
 
 view Page() {
-  <main class="dark" on.keydown={keys.key_down(event)} on.keyup={keys.key_up(event)}>
+  <main
+    class="dark"
+    on.keydown={keys.key_down(event)}
+    on.keyup={keys.key_up(event)}
+    // Otherwise the browser would click, and focus, whatever is under the finger when it lifts.
+    on.touchstart={if session.phase == :playing { event.prevent_default() }}
+  >
     <River/>
     if session.phase == :title {
       <Title/>

@@ -16,7 +16,8 @@ view TakeBackButton() {
     class="plain"
     aria-keyshortcuts="z"
     disabled={not session.can_go_back}
-    on.press={session.go_back(:leap)}
+    // A dialog may have opened over it since the press began.
+    on.press={if session.phase == :playing { session.go_back(:leap) }}
   >
     <Icon name={icons.undo_2}/>"Take back"
   </Button>

@@ -176,3 +176,11 @@ test "a press that began before a dialog opened does nothing in it, and doesn't 
     expect (tab.texts(css("dialog")), tab.texts(css("dialog button:focus")), figures(tab)) == before
   }
 }
+
+test "a tap that only just misses Pause still presses it" {
+  tab = on_a_phone().tab
+  pause = tab.bounding_box("Pause")
+  touch(tab, vec(pause.x + 20.0, pause.y + pause.height + 2.0))
+  tab.finger_up()
+  expect open_dialog(tab) == "Paused"
+}

@@ -1,5 +1,6 @@
 // The figures along the top of the screen.
 import icons { Icon }
+import ./button { Button }
 import ./sound
 import ./family { Member, Whereabouts }
 import ./game { max_swims }
@@ -35,16 +36,16 @@ pub view Scoreboard() {
       </div>
     </dl>
     <div class="tools">
-      <button
+      <Button
         class="ghost icon"
         aria-label={if sound.is_muted { "Unmute" } else { "Mute" }}
-        on.click={sound.toggle_mute()}
+        on.press={sound.toggle_mute()}
       >
         <Icon name={if sound.is_muted { icons.volume_x } else { icons.volume_2 }}/>
-      </button>
-      <button class="ghost icon" aria-label="Pause" on.click={session.pause()}>
+      </Button>
+      <Button class="ghost icon" aria-label="Pause" on.press={session.pause()}>
         <Icon name={icons.pause}/>
-      </button>
+      </Button>
     </div>
   </header>
 }
