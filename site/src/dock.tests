@@ -4,7 +4,7 @@ import ./twin { Twin, figures, hold_for, pass, pass_hurried, pass_until, play_un
 
 with test_tabs
 
-fn is_lit(tab: BrowserTab) -> Bool { tab.attribute("Hurry", "aria-pressed") == "true" }
+pub fn is_lit(tab: BrowserTab) -> Bool { tab.attribute("Hurry", "aria-pressed") == "true" }
 
 test "one finger hurries while another jumps, and looking away ends it" {
   set_time_limit(120s)

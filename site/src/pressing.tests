@@ -1,5 +1,7 @@
 // Which presses the buttons act on, in play and in the two dialogs.
 import test_tabs { BrowserTab, css, wait }
+import ./dock { is_lit }
+import ./hurrying { picture }
 import ./plane { Vec, vec }
 import ./twin { Twin, figures, hold_for, pass, play_until, river, swim }
 
@@ -183,4 +185,65 @@ test "a tap that only just misses Pause still presses it" {
   touch(tab, vec(pause.x + 20.0, pause.y + pause.height + 2.0))
   tab.finger_up()
   expect open_dialog(tab) == "Paused"
+}
+
+fn tap_with_another(tab: BrowserTab, button: Str) {
+  tab.finger_down(button, 20, 20, finger: 2)
+  tab.finger_up(finger: 2)
+}
+
+test "with a finger on Hurry, another can mute, pause and carry on" {
+  set_time_limit(120s)
+  var twin = on_a_phone()
+  pass(edit twin, 20)
+  expected = picture(twin)
+  twin.tab.close()
+
+  twin = on_a_phone()
+  tab = twin.tab
+  tab.finger_down("Hurry", 20, 20)
+  tap_with_another(tab, "Mute")
+  expect tab.is_visible("Unmute") and is_lit(tab)
+  tap_with_another(tab, "Pause")
+  expect open_dialog(tab) == "Paused" and not is_lit(tab)
+  tap_with_another(tab, "Carry on")
+  expect open_dialog(tab) is none and not is_lit(tab)
+
+  pass(edit twin, 20)
+  expect picture(twin) == expected
+  tab.finger_up()
+  tab.tap("Unmute")
+  expect tab.is_visible("Mute")
+}
+
+test "while a finger gathers a jump, another's tap on Pause calls it off, and one on Mute doesn't" {
+  tab = on_a_phone().tab
+  tab.finger_down(river(), 111, 430)
+  wait(600ms)
+  tap_with_another(tab, "Pause")
+  tab.finger_up()
+  expect open_dialog(tab) == "Paused"
+  tab.tap("Carry on")
+
+  // If she were still crouching, this tap would let her go.
+  tab.press("space")
+  expect open_dialog(tab) is none and leaps(tab) == "0 / 8"
+
+  tab.finger_down(river(), 111, 430)
+  wait(600ms)
+  tap_with_another(tab, "Mute")
+  expect tab.is_visible("Unmute") and leaps(tab) == "0 / 8"
+  tab.finger_up()
+  expect leaps(tab) == "1 / 8"
+}
+
+test "a finger that's still on Hurry doesn't stop a tap on the result's Take back" {
+  set_time_limit(120s)
+  var twin = on_a_phone()
+  tab = twin.tab
+  for _ in 0..3 { swim(edit twin) }
+  tab.finger_down("Hurry", 20, 20)
+  wait(1.3s)
+  tap_with_another(tab, css("dialog button", text: "Take back"))
+  expect open_dialog(tab) is none and leaps(tab) == "2 / 8"
 }
