@@ -2,7 +2,7 @@
 import test_tabs { BrowserTab, css, wait }
 import ./dock { is_lit }
 import ./hurrying { picture }
-import ./plane { Vec, vec }
+import ./plane { Vec, distance, vec }
 import ./twin { Twin, figures, hold_for, pass, play_until, river, swim }
 
 with test_tabs
@@ -246,4 +246,83 @@ test "a finger that's still on Hurry doesn't stop a tap on the result's Take bac
   wait(1.3s)
   tap_with_another(tab, css("dialog button", text: "Take back"))
   expect open_dialog(tab) is none and leaps(tab) == "2 / 8"
+}
+
+// One finger slides about and stays down, and another rests where Hurry is.
+fn crowd(tab: BrowserTab) {
+  [place] = middles(tab, if open_dialog(tab) is none { "canvas" } else { "dialog h2" })
+    else panic("there's one river, and a dialog has one heading")
+  touch(tab, place)
+  slide(tab, place + vec(0, 40))
+  touch(tab, vec(354, 668), finger: 3)
+}
+
+// What's showing, or else the leaps and the par.
+fn outcome(tab: BrowserTab) -> Text {
+  if tab.is_visible(css(".title")) { return "title" }
+  if tab.is_visible("Unmute") { return "muted" }
+  open_dialog(tab) else leaps(tab)
+}
+
+// The outcome of each of a screen's buttons, in the page's order.
+table outcomes(screen: Screen) -> List<Text> {
+  :playing => ["muted", "Paused", "1 / 8", "2 / 8"]
+  :paused  => ["2 / 8", "1 / 8", "0 / 8", "0 / 8", "title"]
+  :lost    => ["2 / 8", "0 / 8", "0 / 8", "title"]
+  :won     => ["0 / 17", "0 / 8", "title"]
+}
+
+test "every button acts on a tap, just once, whatever other fingers are down" {
+  set_time_limit(600s)
+  screen = each(Screen.all)
+  (index, is_crowded) = (each(0..outcomes(screen).size), each(false, true))
+  tab = showing(screen).tab
+  places = buttons(tab)
+  expect places.size == outcomes(screen).size
+
+  if is_crowded { crowd(tab) }
+  touch(tab, places[index], finger: 2)
+  tab.finger_up(finger: 2)
+  expect outcome(tab) == outcomes(screen)[index]
+
+  if is_crowded {
+    for finger in [1, 3] { tab.finger_up(finger: finger) }
+  }
+
+  expect outcome(tab) == outcomes(screen)[index]
+}
+
+test "a tap outside closes the pause dialog, and fingers that were left on it don't stop a jump" {
+  tab = on_a_phone().tab
+  tab.tap("Pause")
+  if each(false, true) { crowd(tab) }
+  touch(tab, vec(111, 80), finger: 2)
+  tab.finger_up(finger: 2)
+  expect open_dialog(tab) is none
+
+  tab.finger_down(river(), 111, 430, finger: 2)
+  wait(600ms)
+  tab.finger_up(finger: 2)
+  expect leaps(tab) == "1 / 8"
+}
+
+test "a finger can scroll a dialog that's too tall for the window, and that presses nothing" {
+  tab = Twin(width: 390, height: 240, has_touch: true).tab
+  tab.tap("Pause")
+  expect middles(tab, "dialog h2")[0].y < 0.0
+
+  touch(tab, vec(195, 50))
+  slide(tab, vec(195, 238))
+  tab.finger_up()
+  expect open_dialog(tab) == "Paused" and middles(tab, "dialog h2")[0].y > 20.0
+}
+
+test "a finger that's on a dialog as it closes presses nothing on the title" {
+  set_time_limit(120s)
+  tab = showing(:won).tab
+  touch(tab, vec(195, 640))
+  tab.press("escape")
+  expect middles(tab, "button.river").any(place => distance(place, vec(195, 640)) < 25.0)
+  tab.finger_up()
+  expect outcome(tab) == "title"
 }
