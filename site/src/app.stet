@@ -27,8 +27,10 @@ view Page() {
     class="dark"
     on.keydown={keys.key_down(event)}
     on.keyup={keys.key_up(event)}
-    // Otherwise the browser would click, and focus, whatever is under the finger when it lifts.
-    on.touchstart={if session.phase == :playing { event.prevent_default() }}
+    // Otherwise the browser would click, and focus, whatever is under a finger when it lifts. It
+    // would also take a finger that slides for a scroll, and report no others until that one had
+    // lifted.
+    on.touchstart={if session.phase != :title { event.prevent_default() }}
   >
     <River/>
     if session.phase == :title {

@@ -59,10 +59,10 @@ li { margin: 0 }
 @keyframes pop { from { scale: 0; rotate: -70deg } }
 
 .choices { display: grid; grid-template-columns: 1fr 1fr; gap: 8px; margin-top: 22px }
-.choices button { height: 44px }
-.choices button:first-child:nth-last-child(odd) { grid-column: 1 / -1 }
-.choices button:not(.primary) { border-color: rgb(255 255 255 / 0.14); background: rgb(255 255 255 / 0.07) }
-.choices button:not(.primary):hover { background: rgb(255 255 255 / 0.14) }
+.choices :global(button) { height: 44px }
+.choices :global(button):first-child:nth-last-child(odd) { grid-column: 1 / -1 }
+.choices :global(button):not(.primary) { border-color: rgb(255 255 255 / 0.14); background: rgb(255 255 255 / 0.07) }
+.choices :global(button):not(.primary):hover { background: rgb(255 255 255 / 0.14) }
 
 /* On a small screen it all closes up, so that the five choices show without scrolling. */
 @media (width < 420px), (height < 600px) {
@@ -71,14 +71,14 @@ li { margin: 0 }
   p, .legend, .keys, .feats, .choices { margin-block: 10px 0 }
   p { line-height: 1.35 }
   .legend { gap: 4px }
-  .choices button { padding-inline: 6px }
+  .choices :global(button) { padding-inline: 6px }
 }
 
 @media (width >= 540px) and (height < 600px) {
   .panel { width: min(640px, calc(100vw - 24px)) }
   .legend { display: flex; flex-wrap: wrap; justify-content: center; gap: 4px 16px }
   .choices { display: flex }
-  .choices button { flex: auto }
+  .choices :global(button) { flex: auto }
 }
 
 @media (height < 360px) {

@@ -1,20 +1,30 @@
 // What covers the river when the game is paused, and when it's over.
+import browser
 import icons { Icon }
 import widgets/dialog
 import widgets/shortcuts
 import ./attempt { Attempt }
+import ./button { Button }
 import ./fish { fish_kilos }
 import ./game { Ending, Game }
 import ./keys
+import ./presses { Presses, is_inside }
 import ./records { Feat, has_achieved }
 import ./session
 
 pub view PauseDialog() {
+  // The dialog closes itself for a click outside, but a tap makes no click.
+  var outside = Presses()
+
   <dialog.Dialog
     class="panel"
     aria-label="Paused"
     on.close={session.resume()}
+    on.pointerdown={if not is_inside(event) and event.target_is_self { @outside.begin(event) }}
+    on.pointerup={if @outside.is_tap(event) { session.resume() }}
+    on.lostpointercapture={@outside.end(event)}
     on.keydown={keys.key_down(event)}
+    on.mount={let_fingers_scroll(element)}
   >
     <h2>"Paused"</h2>
     <p>
@@ -28,10 +38,10 @@ pub view PauseDialog() {
     </ul>
     <shortcuts.Sheet class="keys" commands={keys.commands}/>
     <div class="choices">
-      <button class="primary" autofocus on.click={session.resume()}>"Carry on"</button>
+      <Button class="primary" autofocus on.press={session.resume()}>"Carry on"</Button>
       <WaysBack/>
-      <button on.click={session.play(session.level)}>"Start over"</button>
-      <button on.click={session.show_title()}>"All rivers"</button>
+      <Button on.press={session.play(session.level)}>"Start over"</Button>
+      <Button on.press={session.show_title()}>"All rivers"</Button>
     </div>
   </dialog.Dialog>
 }
@@ -44,6 +54,7 @@ pub view EndDialog(ending: Ending) {
     aria-label="Result"
     on.close={session.show_title()}
     on.keydown={keys.key_down(event)}
+    on.mount={let_fingers_scroll(element)}
   >
     <h2>{headline(ending)}</h2>
     <p id="summary">{summary(ending, session.attempt)}</p>
@@ -55,26 +66,33 @@ pub view EndDialog(ending: Ending) {
     <div class="choices">
       <WaysBack/>
       if @next is some(next) {
-        <button class="primary" autofocus on.click={session.play(next)}>
+        <Button class="primary" autofocus on.press={session.play(next)}>
           "On to {next.title}"
-        </button>
+        </Button>
       }
-      <button
+      <Button
         class.primary={@next is none}
         autofocus={@next is none}
-        on.click={session.play(session.level)}
+        on.press={session.play(session.level)}
       >
         if ending == :all_home { "Play again" } else { "Try again" }
-      </button>
-      <button on.click={session.show_title()}>"All rivers"</button>
+      </Button>
+      <Button on.press={session.show_title()}>"All rivers"</Button>
     </div>
   </dialog.AlertDialog>
 }
 
+// The page keeps touches from the browser, so a dialog that's too tall has to scroll itself.
+fn let_fingers_scroll(panel: HTMLElement) {
+  panel.on_pointermove(event => {
+    if event.pointer_type != "mouse" and event.buttons != 0 { panel.scroll_top -= event.movement_y }
+  })
+}
+
 view WaysBack() {
   if session.can_go_back {
-    <button on.click={session.go_back(:leap)}>"Take back"</button>
-    <button on.click={session.go_back(:trip)}>"Back to the den"</button>
+    <Button on.press={session.go_back(:leap)}>"Take back"</Button>
+    <Button on.press={session.go_back(:trip)}>"Back to the den"</Button>
   }
 }
 
