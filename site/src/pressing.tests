@@ -326,3 +326,46 @@ test "a finger that's on a dialog as it closes presses nothing on the title" {
   tab.finger_up()
   expect outcome(tab) == "title"
 }
+
+test "on a loss, Escape leaves the result open, and Space or Enter takes back one leap" {
+  set_time_limit(120s)
+  key = each("space", "enter")
+  tab = showing(:lost).tab
+  expect tab.texts(css("dialog .primary")) == ["Take back"]
+  for _ in 0..3 {
+    tab.press("escape")
+    expect open_dialog(tab) == "Too cold to go on"
+    expect tab.texts(css("dialog button:focus")) == ["Take back"]
+  }
+
+  tab.press(key)
+  wait(1s)
+  expect open_dialog(tab) is none and figures(tab)[1..3] == ["2 / 8", "1 of 3"]
+  expect tab.has_text(css(".advice"), "stands still")
+
+  // If she were crouching, this tap would let her go.
+  tab.press("f")
+  wait(600ms)
+  tab.press("space")
+  expect leaps(tab) == "2 / 8"
+}
+
+test "Space that was held from before a loss's result does nothing in it" {
+  set_time_limit(120s)
+  var twin = on_a_phone()
+  tab = twin.tab
+  for _ in 0..3 { swim(edit twin) }
+  tab.key_down("space")
+  wait(1.3s)
+  tab.key_repeat("space")
+  tab.key_up("space")
+  expect open_dialog(tab) == "Too cold to go on" and leaps(tab) == "3 / 8"
+}
+
+test "R still starts a lost game over, and Escape still leaves a win" {
+  set_time_limit(120s)
+  (screen, key, expected) = each((Screen.lost, "r", "0 / 8"), (Screen.won, "escape", "title"))
+  tab = showing(screen).tab
+  tab.press(key)
+  expect outcome(tab) == expected
+}
