@@ -369,3 +369,31 @@ test "R still starts a lost game over, and Escape still leaves a win" {
   tab.press(key)
   expect outcome(tab) == expected
 }
+
+table GameKey | word: Str {
+  space       | "space"
+  escape      | "escape"
+}
+
+// `down` is a repeat if the key is down already.
+type Stroke = down(GameKey) | up(GameKey) | wait
+
+test "no run of Space and Escape discards a lost game" (strokes: List<Stroke>) {
+  set_time_limit(300s)
+  var twin = Twin(width: 320, height: 320), held = Set<GameKey>()
+  tab = twin.tab
+  for _ in 0..3 { swim(edit twin) }
+
+  // The result opens during the first wait, unless the game is paused then.
+  for stroke in strokes
+      + [:wait, :up(:escape), :down(:escape), :up(:space), :down(:space), :up(:space)] {
+    match stroke {
+      :down(key) => if held.add(key) { tab.key_down(key.word) } else { tab.key_repeat(key.word) }
+      :up(key) => if held.swap_remove(key) { tab.key_up(key.word) }
+      :wait => wait(1.3s)
+    }
+
+    // Her first two swims stand, whether or not the third has been taken back.
+    expect outcome(tab) != "title" and figures(tab)[2] is "0 of 3" | "1 of 3"
+  }
+}
