@@ -47,35 +47,37 @@ pub view PauseDialog() {
 }
 
 pub view EndDialog(ending: Ending) {
-  live next = if ending == :all_home { session.level.next() } else { none }
+  live is_won = ending == :all_home
+  live next = if @is_won { session.level.next() } else { none }
 
   <dialog.AlertDialog
     class="panel"
     aria-label="Result"
-    on.close={session.show_title()}
+    // A lost game can still be taken back, so Escape mustn't throw it away.
+    on.close={if @is_won { session.show_title() }}
     on.keydown={keys.key_down(event)}
     on.mount={let_fingers_scroll(element)}
   >
     <h2>{headline(ending)}</h2>
     <p id="summary">{summary(ending, session.attempt)}</p>
-    if ending == :all_home {
+    if @is_won {
       <ul class="feats">
         for feat in Feat.all { <FeatRow feat={feat}/> }
       </ul>
     }
     <div class="choices">
-      <WaysBack/>
+      <WaysBack is_suggested/>
       if @next is some(next) {
         <Button class="primary" autofocus on.press={session.play(next)}>
           "On to {next.title}"
         </Button>
       }
       <Button
-        class.primary={@next is none}
-        autofocus={@next is none}
+        class.primary={@is_won and @next is none}
+        autofocus={@is_won and @next is none}
         on.press={session.play(session.level)}
       >
-        if ending == :all_home { "Play again" } else { "Try again" }
+        if @is_won { "Play again" } else { "Try again" }
       </Button>
       <Button on.press={session.show_title()}>"All rivers"</Button>
     </div>
@@ -89,9 +91,11 @@ fn let_fingers_scroll(panel: HTMLElement) {
   })
 }
 
-view WaysBack() {
+view WaysBack(is_suggested: Bool = false) {
   if session.can_go_back {
-    <Button on.press={session.go_back(:leap)}>"Take back"</Button>
+    <Button class.primary={is_suggested} autofocus={is_suggested} on.press={session.go_back(:leap)}>
+      "Take back"
+    </Button>
     <Button on.press={session.go_back(:trip)}>"Back to the den"</Button>
   }
 }

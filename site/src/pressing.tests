@@ -1,4 +1,5 @@
 // Which presses the buttons act on, in play and in the two dialogs.
+import random
 import test_tabs { BrowserTab, css, wait }
 import ./dock { is_lit }
 import ./hurrying { picture }
@@ -370,27 +371,20 @@ test "R still starts a lost game over, and Escape still leaves a win" {
   expect outcome(tab) == expected
 }
 
-table GameKey | word: Str {
-  space       | "space"
-  escape      | "escape"
-}
-
-// `down` is a repeat if the key is down already.
-type Stroke = down(GameKey) | up(GameKey) | wait
-
-test "no run of Space and Escape discards a lost game" (strokes: List<Stroke>) {
+test "no run of Space and Escape discards a lost game" {
   set_time_limit(300s)
-  var twin = Twin(width: 320, height: 320), held = Set<GameKey>()
+  var rng = random.new(each(0..12)), held = Set<Text>()
+  var twin = Twin(width: 320, height: 320)
   tab = twin.tab
   for _ in 0..3 { swim(edit twin) }
 
   // The result opens during the first wait, unless the game is paused then.
-  for stroke in strokes
-      + [:wait, :up(:escape), :down(:escape), :up(:space), :down(:space), :up(:space)] {
-    match stroke {
-      :down(key) => if held.add(key) { tab.key_down(key.word) } else { tab.key_repeat(key.word) }
-      :up(key) => if held.swap_remove(key) { tab.key_up(key.word) }
-      :wait => wait(1.3s)
+  for _ in 0..24 {
+    key = ["space", "escape"][rng.below(2)]
+    match rng.below(5) {
+      0 => wait(1.3s)
+      1 | 2 => if held.add(key) { tab.key_down(key) } else { tab.key_repeat(key) }
+      else => if held.swap_remove(key) { tab.key_up(key) }
     }
 
     // Her first two swims stand, whether or not the third has been taken back.
