@@ -1,6 +1,7 @@
 // Take back and Back to the den, on the page. A twin goes back by being given an earlier game.
 import test_tabs { BrowserTab, css, open_blank_tab, wait }
 import ./level { Level }
+import ./supper { fetch_fish }
 import ./twin {
   Twin, color_at, figures, hold_for, is_fur, pass, play_until, press, release, rim_colors, swim,
 }
@@ -228,4 +229,42 @@ test "a win after a swim was taken back earns two stars, and is final" {
   expect tab.texts(css(".feats li:not(.earned)")) == ["Missed: Dry paws"]
   expect choices(tab) == ["On to Alder Bend", "Play again", "All rivers"]
   expect tab.stored(:local, "records") == `{"stars":{"first_thaw":2}}`
+}
+
+fn advice(tab: BrowserTab) -> Text { tab.texts(css(".advice"))[0] }
+
+test "the advice remembers the fish after Take back, until she has waited 15 seconds more" {
+  set_time_limit(120s)
+  var twin = Twin(width: 480, height: 400)
+  tab = twin.tab
+  fetch_fish(edit twin)
+  hold_for(edit twin, 12)
+  pass(edit twin, 20)
+  expect leaps(twin) == "2 / 8"
+
+  tab.press("z")
+  tab.press("f")
+  expect figures(tab)[0] == "7 kg"
+  for time in [0s, 14.9s] {
+    wait(time)
+    expect advice(tab) == "She has the fish! It adds 1 kg until she leaves it at the den."
+  }
+
+  wait(1.1s)
+  expect advice(tab) == "Waiting for a floe? Hold Hurry (F) to speed the current."
+}
+
+test "the advice remembers a swim after Take back, until that's taken back too" {
+  set_time_limit(120s)
+  var twin = Twin(width: 480, height: 400)
+  tab = twin.tab
+  for _ in 0..2 { swim(edit twin) }
+  for (left, expected) in [
+    (1, "Wet paws! Leap on, or Take back (Z) to try that leap again."),
+    (0, "Hold Space, or press and hold anywhere, to gather a jump. Let go on green."),
+  ] {
+    tab.press("z")
+    tab.press("f")
+    expect leaps(twin) == "{left} / 8" and advice(tab) == expected
+  }
 }

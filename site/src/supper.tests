@@ -55,7 +55,7 @@ fn land_by_fish(edit twin: Twin, suits: fn(Int, Bool) -> Bool) {
 }
 
 // She's given a moment to settle on her piece.
-fn fetch_fish(edit twin: Twin) {
+pub fn fetch_fish(edit twin: Twin) {
   land_by_fish(edit twin, (kilos, has_fish) => kilos >= 10 and has_fish)
   pass(edit twin, 10)
 }
