@@ -1,5 +1,7 @@
 // Take back and Back to the den, on the page. A twin goes back by being given an earlier game.
+import random
 import test_tabs { BrowserTab, css, open_blank_tab, wait }
+import ./game { Game }
 import ./level { Level }
 import ./supper { fetch_fish }
 import ./twin {
@@ -266,5 +268,37 @@ test "the advice remembers a swim after Take back, until that's taken back too" 
     tab.press("z")
     tab.press("f")
     expect leaps(twin) == "{left} / 8" and advice(tab) == expected
+  }
+}
+
+// The twin's game as she began a leap, and the advice from when she was first ready to make it.
+data Takeoff { game: Game, advice: Text }
+
+test "after going back either way, the advice is what it was at that moment" {
+  set_time_limit(300s)
+  var twin = Twin(level: each(Level.first_thaw, Level.alder_bend), width: 320, height: 320)
+  var rng = random.new(each(0..3)), takeoffs = List<Takeoff>()
+  tab = twin.tab
+  for _ in 0..6 {
+    // She stops short of a win or a third swim.
+    for _ in 0..=rng.below(6) {
+      if takeoffs.size >= twin.game.family.members.size * 7 { break }
+      said = advice(tab)
+      if twin.game.swims < 2 and rng.below(4) == 0 {
+        swim(edit twin)
+      } else {
+        play_until(edit twin, game => game.leaps > takeoffs.size and game.can_leap())
+      }
+
+      takeoffs.push(Takeoff { game: twin.at_last_press, advice: said })
+    }
+
+    tab.click("Pause")
+    choose(tab, if rng.below(4) == 0 { "Back to the den" } else { "Take back" })
+    tab.press("f")
+    standing = leaps(twin).cut(' ').0.to_int() else panic("the leaps are a number")
+    expect advice(tab) == takeoffs[standing].advice
+    twin.game = takeoffs[standing].game
+    takeoffs.truncate(standing)
   }
 }
