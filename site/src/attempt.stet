@@ -87,6 +87,15 @@ pub fn Attempt.take_events(edit self) -> List<Event> {
   @game.take_events()
 }
 
+// These two say what has come of her last leap that stands.
+pub fn Attempt.is_wet(self) -> Bool {
+  @takeoffs.last() is some(takeoff) and @game.swims > takeoff.swims
+}
+
+pub fn Attempt.is_fish_new(self) -> Bool {
+  @takeoffs.last() is some(takeoff) and takeoff.fish != :carried and @game.fish == :carried
+}
+
 // How far to go back: Take back undoes a leap, and Back to the den undoes a trip.
 pub type Stretch = leap | trip
 

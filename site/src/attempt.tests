@@ -18,14 +18,14 @@ pub fn play_on(edit attempt: Attempt, is_done: fn(Game) -> Bool) {
   }
 }
 
-fn Attempt.pass(edit self, frames: Int) {
-  for _ in 0..frames { @advance(0.05) }
+pub fn pass(edit attempt: Attempt, frames: Int) {
+  for _ in 0..frames { attempt.advance(0.05) }
 }
 
-fn Attempt.hold_for(edit self, frames: Int) {
-  @gather()
-  @pass(frames)
-  @release()
+pub fn hold_for(edit attempt: Attempt, frames: Int) {
+  attempt.gather()
+  pass(edit attempt, frames)
+  attempt.release()
 }
 
 pub fn is_aimed_at_water(game: Game) -> Bool {
@@ -37,11 +37,14 @@ pub fn is_aimed_at_water(game: Game) -> Bool {
 // She leaps at open water, and is left swimming.
 pub fn fall_in(edit attempt: Attempt) {
   attempt.gather()
-  while not is_aimed_at_water(attempt.game) { attempt.pass(1) }
+  while not is_aimed_at_water(attempt.game) { pass(edit attempt, 1) }
   attempt.release()
-  while attempt.game.fox is :leaping(_) { attempt.pass(1) }
+  while attempt.game.fox is :leaping(_) { pass(edit attempt, 1) }
   expect attempt.game.fox is :swimming(_)
 }
+
+// An attempt in which she's already gathering her first leap.
+pub fn crouched(game: Game) -> Attempt { Attempt { game, crouch: game.moment() } }
 
 // An attempt that she has won with these figures.
 pub fn won(leaps: Int, swims: Int, taken_back: Int = 0) -> Attempt {
@@ -53,21 +56,21 @@ pub fn won(leaps: Int, swims: Int, taken_back: Int = 0) -> Attempt {
 test "a leap that's taken back leaves the river still, and the same hold makes the same pieces" {
   var attempt = Attempt(Level.first_thaw.start())
   attempt.go_back(:leap)
-  attempt.pass(2)
+  pass(edit attempt, 2)
   before = copy attempt.game
   expect before.ice.floes.size == 22 and before.time == 0.1 and attempt.leaps_taken_back == 0
 
-  attempt.hold_for(12)
-  attempt.pass(20)
+  hold_for(edit attempt, 12)
+  pass(edit attempt, 20)
   after = copy attempt.game
   expect after.ice.floes.size == 23 and after.leaps == 1
 
   attempt.go_back(:leap)
-  attempt.pass(100)
+  pass(edit attempt, 100)
   expect attempt.game == before and attempt.leaps_taken_back == 1
 
-  attempt.hold_for(12)
-  attempt.pass(20)
+  hold_for(edit attempt, 12)
+  pass(edit attempt, 20)
   expect attempt.game == after
 }
 
@@ -75,9 +78,9 @@ test "a leap can be taken back in the air, swimming, trotting, at rest or gather
   var attempt = Attempt(Level.first_thaw.start())
   before = copy attempt.game
   state = each("air", "swimming", "trotting", "at rest", "gathering")
-  if state == "air" { attempt.hold_for(12) } else { fall_in(edit attempt) }
-  while state == "trotting" and attempt.game.fox is not :trotting(_) { attempt.pass(1) }
-  if state is "at rest" | "gathering" { attempt.pass(100) }
+  if state == "air" { hold_for(edit attempt, 12) } else { fall_in(edit attempt) }
+  while state == "trotting" and attempt.game.fox is not :trotting(_) { pass(edit attempt, 1) }
+  if state is "at rest" | "gathering" { pass(edit attempt, 100) }
   if state == "gathering" { attempt.gather() }
 
   attempt.go_back(:leap)
@@ -87,8 +90,8 @@ test "a leap can be taken back in the air, swimming, trotting, at rest or gather
 
 test "what was heard before a leap isn't heard again when it's taken back" {
   var attempt = Attempt(Level.first_thaw.start())
-  attempt.hold_for(0)
-  attempt.hold_for(12)
+  hold_for(edit attempt, 0)
+  hold_for(edit attempt, 12)
   expect attempt.take_events() == [:turned, :leapt]
   attempt.go_back(:leap)
   expect attempt.take_events().is_empty() and attempt.game.turning == -1.0

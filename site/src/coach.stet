@@ -1,34 +1,31 @@
 // Chooses the line of advice at the foot of the screen.
+import ./attempt { Attempt }
 import ./fish { fish_kilos }
-import ./game { Event, Game }
+import ./game { Event }
 
 // After this many seconds without a leap, the player may be bored, and then stuck.
 const long_wait = 15.0
 const patience = 25.0
 
-// `is_wet` lasts from a fall until her next leap, and `is_fish_new` from when she picks it up.
-pub type Coach {
-  is_wet: Bool = false,
-  did_ice_give_way: Bool = false,
-  is_fish_new: Bool = false,
-  waiting_since: F64,
-}
+// Going back starts a new coach, so whatever has to outlast that is asked of the attempt. She never
+// goes back to the middle of a swim.
+pub type Coach { did_ice_give_way: Bool = false, waiting_since: F64 }
 
 pub fn Coach.new(time: F64 = 0.0) -> Coach { Coach { waiting_since: time } }
 
 pub fn Coach.notice(edit self, event: Event, time: F64) {
   match event {
-    :leapt => (@is_wet, @is_fish_new, @waiting_since) = (false, false, time)
-    :splashed(ice_gave_way) => (@is_wet, @did_ice_give_way) = (true, ice_gave_way)
-    :picked_up_fish => @is_fish_new = true
+    :leapt => @waiting_since = time
+    :splashed(ice_gave_way) => @did_ice_give_way = ice_gave_way
     else => {}
   }
 }
 
-pub fn Coach.advice(self, game: Game, is_still: Bool = false) -> Text {
+pub fn Coach.advice(self, attempt: Attempt) -> Text {
+  game = attempt.game
   load = game.load()
   if game.ending() is not none { return "" }
-  if is_still {
+  if attempt.is_still {
     return "Taken back. Everything stands still until you jump or Hurry."
   }
 
@@ -54,11 +51,11 @@ pub fn Coach.advice(self, game: Game, is_still: Bool = false) -> Text {
     return "Waiting for a floe? Hold Hurry (F) to speed the current."
   }
 
-  if @is_wet {
+  if attempt.is_wet() {
     return "Wet paws! Leap on, or Take back (Z) to try that leap again."
   }
 
-  if @is_fish_new {
+  if attempt.is_fish_new() {
     return "She has the fish! It adds {fish_kilos} kg until she leaves it at the den."
   }
 

@@ -26,7 +26,7 @@ var demo_pilot = Autopilot()
 live saved = storage.slot("records", Records {})
 pub live game = @attempt.game
 pub live progress = @saved.value
-pub live advice = @coach.advice(@game, is_still: @attempt.is_still)
+pub live advice = @coach.advice(@attempt)
 pub live ending = @game.ending()
 pub live can_go_back = @phase != :title and @attempt.can_go_back()
 
