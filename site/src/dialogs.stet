@@ -28,7 +28,7 @@ pub view PauseDialog() {
   >
     <h2>"Paused"</h2>
     <p>
-      "A floe’s number is the kilograms that it bears. After the crack, her piece has to bear her and any cub."
+      "A floe’s number is the kilograms that it bears. After the crack, her piece has to bear her and any cub or fish that she carries."
     </p>
     <ul class="legend">
       <li><span class="swatch sound"></span>"White ice bears twice her load."</li>

@@ -99,6 +99,7 @@ test "all five choices, both keys and the fish show in the pause dialog, without
   hold_for(edit twin, 12)
   tab = twin.tab
   tab.click("Pause")
+  expect tab.has_text(css("dialog p"), "has to bear her and any cub or fish that she carries.")
   tab.set_frame_rate(1)
   wait(1s)
   for (width, height) in [
