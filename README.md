@@ -18,17 +18,17 @@ It's written in Stet, whose pages are experimental. It has only been tried in Ch
 - Each river has one **fish**, which she can bring home for supper. It weighs 1 kg, and earns no star.
 - If she falls in, she swims back to where that crossing began, and keeps hold of any cub. The game ends at the third swim, or when she's ashore and no floe could bear her with the heaviest cub that's still away.
 - **Take back** (Z) undoes her last leap, and **Hurry** (F) runs the game three times as fast while you hold it. Each has a button too.
-- Escape pauses, R starts over and M mutes.
+- Escape pauses, R starts over and M mutes. The letter keys go by the letter typed, so a keyboard without those letters needs the buttons.
 
-There are six rivers. Each gives a star for bringing every cub home, one for doing it with no swim and nothing taken back, and one for keeping to its par. Par counts only the leaps that stand. The browser remembers your stars.
+There are six rivers. Each gives a star for bringing every cub home, one for doing it with no swim and nothing taken back, and one for keeping to its par. Par counts only the leaps that stand. A river keeps the stars of its best single game, and the browser remembers them.
 
 ### The fish
 
 - It starts on the smallest floe that bears at least 12 kg, halfway from the middle to the furthest corner. It drifts and turns with its ice, and stays on the piece beneath it when that cracks, even if she sinks.
 - She picks it up as soon as she rides that piece, with or without a cub. From then on it adds 1 kg to her load, so the ice's colors and the green or red of a jump count it too.
-- **If her piece bears her load but not 1 kg more, she stays dry and leaves the fish lying,** and the advice says why. The ticket has her always pick it up, but she never rides ice that can't bear her, and a green landing never sinks her. Those rules come first.
+- **If her piece bears her load but not 1 kg more, she stays dry and leaves the fish lying,** and the advice says why. So she never rides ice that can't bear her, and a green landing never sinks her.
 - She keeps hold of it on the far bank and in a swim. She leaves it at the den the next time that she's there, with or without a cub, and it stays there.
-- The advice mentions it from when she picks it up until her next leap. The result says "There's fish for supper." if it's at the den when she wins, and otherwise doesn't mention it.
+- The advice mentions it from when she picks it up until her next leap, though the lines about a long wait may replace that. The result says "There's fish for supper." if it's at the den when she wins, and otherwise doesn't mention it.
 - It isn't saved, and doesn't alter how the ice drifts or where it cracks. Nor does it count toward whether the ice has run out, which goes by her and the heaviest cub alone.
 - There's always exactly one fish: on the ice, with her, or at the den. Going back puts it where it was then.
 
@@ -38,7 +38,7 @@ There are six rivers. Each gives a star for bringing every cub home, one for doi
 - **Back to the den** takes back every leap since she last brought a cub home, or since the start. If there are none, it takes back the trip before.
 - Both are in the pause dialog, and in the result of a loss. They call off any jump, and close any dialog.
 - With no leap to take back, or after a win, they do nothing. The dialogs leave them out, and the button in play is grayed.
-- Afterwards everything stands still until you press the jump or Hurry, and that press acts as usual.
+- Afterwards everything stands still until you press the jump or Hurry, and that press acts as usual. The advice is then what it was at that moment, except that its 15 and 25 seconds of waiting count from the going back.
 - The result says how many leaps were taken back. Starting afresh forgets them, but going back to the first leap doesn't.
 
 ### Hurrying
@@ -46,6 +46,14 @@ There are six rivers. Each gives a star for bringing every cub home, one for doi
 - Speed is normal while she gathers a jump or is in the air. Hurry then resumes, if it's still held.
 - Letting go, pausing, looking away, taking back or starting over ends it, and so does the result. It costs no star.
 - If a key and a finger both hold it, it lasts until both have let go.
+
+### Buttons and dialogs
+
+- A button acts only on a press that began on it, and at most once for that press. All but Hurry act as they're let go, so a press that's canceled or slides off does nothing. Nor does one that began while the button was grayed.
+- A press that began before a dialog opened does nothing in it. If it was on Take back, it takes nothing back.
+- Another finger never stops a tap, in play or in a dialog. Pause ends Hurry and calls off a jump, and Mute disturbs neither. A finger can scroll a dialog that's too tall, from anywhere but its buttons, but can't pinch to zoom it.
+- On a loss, Take back is highlighted and has the focus, so Space or Enter takes back one leap. Escape leaves that result open. So neither Space nor Escape discards a lost game, unless you first move the focus to a button that does. R, Try again and All rivers act at once.
+- On a win, Space or Enter goes on to the next river, or plays the last one again. Escape goes to the title.
 
 ## The rules
 
@@ -105,7 +113,8 @@ The proofs take these on trust.
 - The current and the jostling, which keep the ice in the pool.
 - Going back gives the same game as playing again from the start without what was taken back. That's tested on generated sequences of presses, waits and trips.
 - Hurry. It takes the usual step up to three times a frame, so all that's proved of a step holds for it. That it takes three, or one while she jumps, is tested by comparing a page that hurries with one that waits, at 20 and 60 frames a second.
-- Which keys, buttons and fingers go back, hurry or set a still game going, and what the advice says.
+- Which keys, buttons and fingers go back, hurry or set a still game going, and what the advice says. After going back, the advice is compared with what the page had said at that moment, in random games.
+- The rules for buttons and dialogs, with simulated touches. Each button in play and in the dialogs is tapped alone and among other fingers, and has presses dragged onto it and off it. Presses are held while a dialog opens, and a lost game gets random runs of Space and Escape.
 - An autopilot can win each river without a swim and within par.
 - What's drawn, by reading pixels back. White and blue ice, and the banks, are within a few units of where the rules have them, on a desktop and on a phone. She and her dots point the way that she'd leap, her piece and the mark are green or red as she'd stay dry or sink, and each cub is drawn where it is. Dark ice is only tested for its color, and what the numbers on the canvas say as text, before they're drawn. Her own floe's number shows beside her, and her dots leave a gap for the others.
 - On a range of screens from 320 pixels wide, the buttons and the advice cover neither the pool nor the den, and the pause dialog needs no scrolling. On phones, the cubs' names are worked out to be clear of the cubs and the scoreboard.
@@ -119,13 +128,12 @@ Nothing checks the scenery, or how the sounds sound.
 - The rocks don't hold her. A leap at them, or past them, is a swim.
 - The thin tip of a large floe is water. It doesn't crack, and the mark is red there.
 - Too small a piece sinks her, even where its floe has carried her landing over the shore.
-- The advice mentions Take back from a swim until her next leap. After 15 seconds of the game's time without a leap it mentions Hurry, and after 25 it suggests starting over too.
+- The advice mentions Take back from a swim until her next leap. After 15 seconds of the game's time without a leap it mentions Hurry, and after 25 it suggests starting over too. Those two lines replace the ones about a swim and the fish.
 - She carries the fish in her mouth, or across her back if a cub is there. It's drawn larger than life on a small screen, and a floe's number moves aside for it.
 - The crack passes just beside her paws, on the side away from the floe's middle.
 - Her paws need a little room. A leap that only just misses a floe scrambles onto it, and a scrap or a tip that's too narrow for her paws counts as water.
 - She allows for a floe's drift, and lands on the spot that was marked. If she leaps at water and ice drifts under her, she lands on that.
 - On a bank there's no floe to turn her, so her gaze sweeps to and fro. She trots to a cub or to her den by herself, following the shore.
-- Take back's button acts as it's let go, so a touch that's canceled or slides off does nothing.
 - Only the key, mouse or finger that began a jump can end it. Pausing or looking away calls it off.
 
 ## The code
@@ -139,8 +147,10 @@ Everything is in site/src.
 | family, fish, fox, game, moves, forecast | The rules of play |
 | attempt | A game with the moments that it can go back to |
 | level, records, coach, autopilot | The six rivers, the stars, the advice, and the player behind the title |
-| session, keys, sound | The page's state, its input and its sounds |
-| app, title, scoreboard, dock, dialogs | The views |
+| session, keys, presses, sound | The page's state, its input and its sounds |
+| app, title, scoreboard, dock, dialogs, button | The views |
 | paint/ | All that's drawn on the canvas |
 
 It uses Stet's look, icons, dialogs and shortcuts. It leaves out toasts, because the advice is one line that follows the game, and not a pile of notices that time out.
+
+Outside the title a tap makes no click, so a button there has to be a `Button`, from button.stet. The title leaves touches to the browser, which reports no other finger while one that has slid on the title stays down.

@@ -1,4 +1,4 @@
-// Which presses the buttons act on, in play and in the two dialogs.
+// Which presses and keys the buttons act on, in play and in the two dialogs.
 import random
 import test_tabs { BrowserTab, css, wait }
 import ./dock { is_lit }
@@ -139,7 +139,7 @@ test "a finger that's on the river as a loss's result opens presses nothing in i
   expect open_dialog(tab) is none and leaps(tab) == "0 / 8"
 }
 
-test "nor does it after a win, where Space goes on to the next river" {
+test "a finger on the river presses nothing in a win's result, and Space goes on to the next river" {
   set_time_limit(180s)
   earlier = showing(:won).tab
   [place] = middles(earlier, "dialog .primary") else panic("one button is highlighted")
