@@ -2,8 +2,9 @@ import test_tabs { BrowserTab, TestColor, css, open_blank_tab, wait }
 import ./attempt { is_aimed_at_water }
 import ./forecast { forecast }
 import ./plane { vec }
-import ./twin {
-  Twin, color_at, figures, is_fur, is_green, pass, pass_until, play_until, press, release, river,
+import ./test_helpers/reading { figures, leaps, load, result_summary, river, stars, warmth }
+import ./test_helpers/twin {
+  Twin, color_at, is_fur, is_green, pass, pass_until, play_until, press, release,
 }
 
 with test_tabs
@@ -27,10 +28,6 @@ test "holding Space shows the piece that she'd keep, and letting go puts her on 
   expect is_white(color_at(twin, twin.game.ice.floes[0].motion.position + vec(0, 30)))
 }
 
-fn stars(tab: BrowserTab, river_number: Int) -> Text {
-  tab.name_of(css("#river-{river_number} .stars"))
-}
-
 test "a cub is followed all the way home, and the stars are kept" {
   set_time_limit(180s)
   var twin = Twin(width: 480, height: 400)
@@ -47,7 +44,7 @@ test "a cub is followed all the way home, and the stars are kept" {
   expect figures(tab) == ["6 kg", "8 / 8", "3 of 3", "Pip is home"]
 
   wait(1.3s)
-  expect tab.texts(css("#summary")) == ["It took 8 leaps and 0 swims."]
+  expect result_summary(tab) == "It took 8 leaps and 0 swims."
   expect tab.texts(css(".feats .earned")).size == 3
   tab.click("On to Alder Bend")
   expect figures(tab) == ["6 kg", "0 / 17", "3 of 3", "Sorrel is waiting", "Rowan is waiting"]
@@ -64,7 +61,7 @@ test "after two minutes on the last river, the page still shows its twin's game"
   // With a fresh autopilot every five seconds, one press comes in the very frame that she lands.
   for round in 0..24 {
     play_until(edit twin, game => game.time > F64(round) * 5.0)
-    expect figures(twin.tab)[1] == "{twin.game.leaps} / 50"
+    expect leaps(twin.tab) == "{twin.game.leaps} / 50"
     if twin.game.can_leap() { expect is_fur(color_at(twin, twin.game.place())) }
   }
 
@@ -75,13 +72,13 @@ test "three swims end the game with no stars, and it can be tried again" {
   set_time_limit(180s)
   var twin = Twin(width: 480, height: 400)
   tab = twin.tab
-  for warmth in [2, 1, 0] {
+  for left in [2, 1, 0] {
     press(edit twin)
     pass_until(edit twin, is_aimed_at_water)
     release(edit twin)
     pass_until(edit twin, game => game.fox is :swimming(_))
     expect tab.is_visible("Open water! She swims back. Take back (Z) undoes it.")
-    expect figures(tab)[2] == "{warmth} of 3"
+    expect warmth(tab) == "{left} of 3"
     pass_until(edit twin, game => game.fox is :watching(_))
   }
 
@@ -148,12 +145,12 @@ test "a jump that's interrupted never happens, and the next one works" {
 
   // If she were still crouching, this tap would let her go.
   tab.press("space")
-  expect figures(tab)[1] == "0 / 8"
+  expect leaps(tab) == "0 / 8"
 
   tab.key_down("space")
   wait(600ms)
   tab.key_up("space")
-  expect figures(tab)[1] == "1 / 8" and not tab.is_visible("Paused")
+  expect leaps(tab) == "1 / 8" and not tab.is_visible("Paused")
 }
 
 test "nothing moves while the game is paused" {
@@ -175,15 +172,15 @@ test "only the finger that began a jump ends it, and a canceled touch doesn't" {
   wait(600ms)
   tab.cancel_touch()
   wait(100ms)
-  expect figures(tab)[1] == "0 / 8"
+  expect leaps(tab) == "0 / 8"
 
   tab.finger_down(river(), 100, 300)
   wait(600ms)
   tab.finger_down(river(), 200, 300, finger: 2)
   tab.finger_up(finger: 2)
-  expect figures(tab)[1] == "0 / 8"
+  expect leaps(tab) == "0 / 8"
   tab.finger_up()
-  expect figures(tab)[1] == "1 / 8"
+  expect leaps(tab) == "1 / 8"
 }
 
 test "a mouse that's let go over the Pause button still leaps" {
@@ -193,7 +190,7 @@ test "a mouse that's let go over the Pause button still leaps" {
   wait(600ms)
   tab.point_at("Pause", 10, 10)
   tab.pointer_up()
-  expect figures(tab)[1] == "1 / 8"
+  expect leaps(tab) == "1 / 8"
 }
 
 test "Space that's pressed in mid air starts the next jump once she has landed" {
@@ -204,7 +201,7 @@ test "Space that's pressed in mid air starts the next jump once she has landed" 
   tab.key_down("space")
   wait(1s)
   tab.key_up("space")
-  expect figures(tab)[1] == "2 / 8"
+  expect leaps(tab) == "2 / 8"
 }
 
 test "Escape pauses and carries on, and R starts over even from the dialog" {
@@ -215,11 +212,11 @@ test "Escape pauses and carries on, and R starts over even from the dialog" {
   tab.press("escape")
   expect tab.is_visible("Paused")
   tab.press("escape")
-  expect not tab.is_visible("Paused") and figures(tab)[1] == "1 / 8"
+  expect not tab.is_visible("Paused") and leaps(tab) == "1 / 8"
 
   tab.press("escape")
   tab.press("r")
-  expect not tab.is_visible("Paused") and figures(tab)[1] == "0 / 8"
+  expect not tab.is_visible("Paused") and leaps(tab) == "0 / 8"
 }
 
 test "muting is remembered, and Space jumps without pressing the focused button" {
@@ -228,7 +225,7 @@ test "muting is remembered, and Space jumps without pressing the focused button"
   tab.key_down("space")
   wait(600ms)
   tab.key_up("space")
-  expect figures(tab)[1] == "1 / 8" and tab.is_visible("Unmute")
+  expect leaps(tab) == "1 / 8" and tab.is_visible("Unmute")
 
   tab.reload()
   tab.press("space")
@@ -257,7 +254,7 @@ test "ice is white, blue or dark by what it bears, and is judged afresh when she
   expect is_dark(color_of_floe(twin, 3))
 
   play_until(edit twin, game => game.family.carried() is not none)
-  expect figures(twin.tab)[0] == "8 kg"
+  expect load(twin.tab) == "8 kg"
   expect is_white(color_of_floe(twin, 16)) and is_pale_blue(color_of_floe(twin, 13))
   expect is_pale_blue(color_of_floe(twin, 8)) and is_dark(color_of_floe(twin, 7))
 }
@@ -355,7 +352,7 @@ test "a palm that brushes the screen doesn't call off a jump that Space is gathe
   tab.finger_down(river(), 100, 300)
   tab.cancel_touch()
   tab.key_up("space")
-  expect figures(tab)[1] == "1 / 8"
+  expect leaps(tab) == "1 / 8"
 }
 
 // A palm is a touch that the browser cancels.
@@ -392,7 +389,7 @@ test "a jump is ended by whatever began it, and by nothing else that comes and g
   wait(600ms)
   put_down(tab, other)
   let_go(tab, other)
-  expect figures(tab)[1] == "0 / 8"
+  expect leaps(tab) == "0 / 8"
   let_go(tab, holder)
-  expect figures(tab)[1] == if holder == :palm { "0 / 8" } else { "1 / 8" }
+  expect leaps(tab) == if holder == :palm { "0 / 8" } else { "1 / 8" }
 }

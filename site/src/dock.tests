@@ -1,10 +1,9 @@
-import test_tabs { BrowserTab, css, wait }
+import test_tabs { css, wait }
 import ./hurrying { picture, picture_after_waiting }
-import ./twin { Twin, figures, hold_for, pass, pass_hurried, pass_until, play_until, river }
+import ./test_helpers/reading { is_hurry_lit, leaps, river }
+import ./test_helpers/twin { Twin, hold_for, pass, pass_hurried, pass_until, play_until }
 
 with test_tabs
-
-pub fn is_lit(tab: BrowserTab) -> Bool { tab.attribute("Hurry", "aria-pressed") == "true" }
 
 test "one finger hurries while another jumps, and looking away ends it" {
   set_time_limit(120s)
@@ -13,7 +12,7 @@ test "one finger hurries while another jumps, and looking away ends it" {
     tab = twin.tab
     if is_hurried { tab.finger_down("Hurry", 20, 20) }
     if is_hurried { pass_hurried(edit twin, 4) } else { pass(edit twin, 12) }
-    expect is_lit(tab) == is_hurried
+    expect is_hurry_lit(tab) == is_hurried
 
     tab.finger_down(river(), 100, 300, finger: 2)
     twin.game.gather()
@@ -22,15 +21,15 @@ test "one finger hurries while another jumps, and looking away ends it" {
     twin.game.release()
     pass_until(edit twin, game => game.fox is not :leaping(_))
     if is_hurried { pass_hurried(edit twin, 20) } else { pass(edit twin, 60) }
-    expect figures(tab)[1] == "1 / 50" and is_lit(tab) == is_hurried
+    expect leaps(tab) == "1 / 50" and is_hurry_lit(tab) == is_hurried
 
     tab.hide()
     tab.show()
-    expect not is_lit(tab)
+    expect not is_hurry_lit(tab)
     if is_hurried { tab.finger_up() }
     tab.click("Carry on")
     pass(edit twin, 20)
-    expect not is_lit(tab)
+    expect not is_hurry_lit(tab)
     seen = picture(twin)
     tab.close()
     seen
@@ -45,27 +44,27 @@ test "Hurry's button is lit until whatever holds it lets go, wherever that is" {
   tab.point_at("Hurry", 20, 20)
   tab.pointer_down()
   tab.point_at(river(), 200, 200)
-  expect is_lit(tab)
+  expect is_hurry_lit(tab)
   tab.pointer_up()
-  expect not is_lit(tab)
+  expect not is_hurry_lit(tab)
 
   tab.focus("Hurry")
   tab.key_down("enter")
-  expect is_lit(tab)
+  expect is_hurry_lit(tab)
   tab.key_up("enter")
-  expect not is_lit(tab)
+  expect not is_hurry_lit(tab)
 
   // Two can hold it at once.
   tab.finger_down("Hurry", 20, 20)
   tab.key_down("f")
   tab.key_up("f")
   tab.finger_move(river(), 200, 200)
-  expect is_lit(tab)
+  expect is_hurry_lit(tab)
   tab.key_down("f")
   tab.cancel_touch()
-  expect is_lit(tab)
+  expect is_hurry_lit(tab)
   tab.key_up("f")
-  expect not is_lit(tab) and figures(tab)[1] == "0 / 8"
+  expect not is_hurry_lit(tab) and leaps(tab) == "0 / 8"
 }
 
 test "neither button gathers a jump or turns her, even when Take back is grayed" {
@@ -82,7 +81,7 @@ test "neither button gathers a jump or turns her, even when Take back is grayed"
   pass(edit twin, 12)
   tab.finger_up()
   pass(edit twin, 8)
-  expect picture(twin) == expected and figures(tab)[1] == "0 / 8"
+  expect picture(twin) == expected and leaps(tab) == "0 / 8"
 
   // She's still turning the way that her twin is, so the same hold makes the same leap.
   hold_for(edit twin, 12)
@@ -102,12 +101,12 @@ test "Take back's button takes back one leap, however it's pressed" {
   tab.finger_down("Take back", 20, 20)
   tab.finger_move(river(), 200, 200)
   tab.finger_up()
-  expect figures(tab)[1] == "5 / 8"
+  expect leaps(tab) == "5 / 8"
 
   tab.click("Take back")
-  expect figures(tab)[1] == "4 / 8"
+  expect leaps(tab) == "4 / 8"
   tab.tap("Take back")
-  expect figures(tab)[1] == "3 / 8"
+  expect leaps(tab) == "3 / 8"
 
   // It ends the Hurry or the jump that another finger is holding.
   for (held, left) in [("Hurry", 2), (river(), 1)] {
@@ -115,14 +114,14 @@ test "Take back's button takes back one leap, however it's pressed" {
     wait(600ms)
     tab.finger_down("Take back", 20, 20, finger: 2)
     tab.finger_up(finger: 2)
-    expect not is_lit(tab)
+    expect not is_hurry_lit(tab)
     tab.finger_up()
-    expect figures(tab)[1] == "{left} / 8" and tab.has_text(css(".advice"), "stands still")
+    expect leaps(tab) == "{left} / 8" and tab.has_text(css(".advice"), "stands still")
   }
 
   // The button is grayed while it has the focus, and the keys still work.
   tab.press_in("Take back", "enter")
-  expect figures(tab)[1] == "0 / 8" and tab.is_disabled("Take back")
+  expect leaps(tab) == "0 / 8" and tab.is_disabled("Take back")
   hold_for(edit twin, 12)
-  expect figures(tab)[1] == "1 / 8"
+  expect leaps(tab) == "1 / 8"
 }

@@ -4,44 +4,44 @@ import test_tabs { BrowserTab, css, open_blank_tab, wait }
 import ./game { Game }
 import ./level { Level }
 import ./supper { fetch_fish }
-import ./twin {
-  Twin, color_at, figures, hold_for, is_fur, pass, play_until, press, release, rim_colors, swim,
+import ./test_helpers/reading {
+  advice, choices, cubs, figures, leaps, load, result_summary, warmth,
+}
+import ./test_helpers/twin {
+  Twin, color_at, hold_for, is_fur, pass, play_until, press, release, rim_colors, swim,
 }
 
 with test_tabs
 
 const still_advice = "Taken back. Everything stands still until you jump or Hurry."
 
-fn leaps(twin: Twin) -> Text { figures(twin.tab)[1] }
-
-fn choices(tab: BrowserTab) -> List<Text> { tab.texts(css("dialog button")) }
-
 fn choose(tab: BrowserTab, choice: Str) { tab.click(css("dialog button", text: choice)) }
 
 test "Z takes a leap back, the river waits, and the same hold then makes the same pieces" {
   set_time_limit(120s)
   var twin = Twin(width: 480, height: 400)
-  twin.tab.press("z")
+  tab = twin.tab
+  tab.press("z")
   pass(edit twin, 2)
   before = rim_colors(twin)
-  expect not twin.tab.is_visible(still_advice)
+  expect not tab.is_visible(still_advice)
 
   hold_for(edit twin, 12)
   pass(edit twin, 40)
   after = rim_colors(twin)
-  expect (before.size, after.size) == (22, 23) and leaps(twin) == "1 / 8"
+  expect (before.size, after.size) == (22, 23) and leaps(tab) == "1 / 8"
 
-  twin.tab.press("z")
+  tab.press("z")
   twin.game = twin.at_last_press
   for time in [50ms, 5s] {
     wait(time)
     expect rim_colors(twin) == before and is_fur(color_at(twin, twin.game.place()))
-    expect leaps(twin) == "0 / 8" and twin.tab.is_visible(still_advice)
+    expect leaps(tab) == "0 / 8" and tab.is_visible(still_advice)
   }
 
   hold_for(edit twin, 12)
   pass(edit twin, 40)
-  expect rim_colors(twin) == after and not twin.tab.is_visible(still_advice)
+  expect rim_colors(twin) == after and not tab.is_visible(still_advice)
 }
 
 test "each press of Z takes back one leap, and a tap or a called-off jump isn't one" {
@@ -51,7 +51,7 @@ test "each press of Z takes back one leap, and a tap or a called-off jump isn't 
   play_until(edit twin, game => game.leaps == 2 and game.can_leap())
   for frames in [1, 49] { hold_for(edit twin, frames) }
   play_until(edit twin, game => game.leaps == 3)
-  expect leaps(twin) == "3 / 8"
+  expect leaps(tab) == "3 / 8"
 
   tab.key_down("z")
   for _ in 0..4 {
@@ -60,16 +60,16 @@ test "each press of Z takes back one leap, and a tap or a called-off jump isn't 
   }
 
   tab.key_up("z")
-  expect leaps(twin) == "2 / 8"
+  expect leaps(tab) == "2 / 8"
   for left in [1, 0, 0] {
     tab.press("z")
-    expect leaps(twin) == "{left} / 8"
+    expect leaps(tab) == "{left} / 8"
   }
 
   twin.game = Level.first_thaw.start()
   hold_for(edit twin, 12)
   pass(edit twin, 2)
-  expect twin.game.fox is :leaping(_) and leaps(twin) == "1 / 8"
+  expect twin.game.fox is :leaping(_) and leaps(tab) == "1 / 8"
   tab.press("z")
   wait(1s)
   expect figures(tab) == ["6 kg", "0 / 8", "3 of 3", "Pip is waiting"]
@@ -87,11 +87,11 @@ test "with no leap to take back, Z leaves a jump and a dialog alone, and no dial
   pass(edit twin, 12)
   tab.press("z")
   release(edit twin)
-  expect leaps(twin) == "1 / 8"
+  expect leaps(tab) == "1 / 8"
   tab.click("Pause")
   expect choices(tab) == ["Carry on", "Take back", "Back to the den", "Start over", "All rivers"]
   tab.press("z")
-  expect leaps(twin) == "0 / 8" and not tab.is_visible("Paused")
+  expect leaps(tab) == "0 / 8" and not tab.is_visible("Paused")
 }
 
 test "all five choices, both keys and the fish show in the pause dialog, without scrolling" {
@@ -149,7 +149,7 @@ test "a third swim can be taken back, from the result or just before it" {
   twin.game = twin.at_last_press
   swim(edit twin)
   wait(1.3s)
-  expect tab.texts(css("#summary"))[0].ends_with("1 leap was taken back.")
+  expect result_summary(tab).ends_with("1 leap was taken back.")
   expect choices(tab) == ["Take back", "Back to the den", "Try again", "All rivers"]
   choose(tab, "Back to the den")
   expect figures(tab) == ["6 kg", "0 / 8", "3 of 3", "Pip is waiting"]
@@ -160,7 +160,7 @@ fn with_sorrel_home() -> Twin {
   var twin = Twin(level: :alder_bend, width: 480, height: 400)
   pass(edit twin, 5)
   play_until(edit twin, game => game.family.home_count() == 1)
-  expect figures(twin.tab)[3..] == ["Sorrel is home", "Rowan is waiting"]
+  expect cubs(twin.tab) == ["Sorrel is home", "Rowan is waiting"]
   twin
 }
 
@@ -192,7 +192,7 @@ test "Back to the den takes back this trip, and then the one before" {
   first_trip = copy twin.game.leaps
   swim(edit twin)
   play_until(edit twin, game => game.family.carried() == :rowan)
-  expect figures(tab)[2] == "2 of 3"
+  expect warmth(tab) == "2 of 3"
 
   tab.click("Pause")
   choose(tab, "Back to the den")
@@ -227,14 +227,12 @@ test "a win after a swim was taken back earns two stars, and is final" {
   tab.click("Carry on")
   wait(1.3s)
   tab.press("z")
-  expect tab.texts(css("#summary"))
-    == ["It took 8 leaps and 0 swims. There's fish for supper. 1 leap was taken back."]
+  expect result_summary(tab)
+    == "It took 8 leaps and 0 swims. There's fish for supper. 1 leap was taken back."
   expect tab.texts(css(".feats li:not(.earned)")) == ["Missed: Dry paws"]
   expect choices(tab) == ["On to Alder Bend", "Play again", "All rivers"]
   expect tab.stored(:local, "records") == `{"stars":{"first_thaw":2}}`
 }
-
-fn advice(tab: BrowserTab) -> Text { tab.texts(css(".advice"))[0] }
 
 test "the advice remembers the fish after Take back, until she has waited 15 seconds more" {
   set_time_limit(120s)
@@ -243,11 +241,11 @@ test "the advice remembers the fish after Take back, until she has waited 15 sec
   fetch_fish(edit twin)
   hold_for(edit twin, 12)
   pass(edit twin, 20)
-  expect leaps(twin) == "2 / 8"
+  expect leaps(tab) == "2 / 8"
 
   tab.press("z")
   tab.press("f")
-  expect figures(tab)[0] == "7 kg"
+  expect load(tab) == "7 kg"
   for time in [0s, 14.9s] {
     wait(time)
     expect advice(tab) == "She has the fish! It adds 1 kg until she leaves it at the den."
@@ -268,7 +266,7 @@ test "the advice remembers a swim after Take back, until that's taken back too" 
   ] {
     tab.press("z")
     tab.press("f")
-    expect leaps(twin) == "{left} / 8" and advice(tab) == expected
+    expect leaps(tab) == "{left} / 8" and advice(tab) == expected
   }
 }
 
@@ -297,7 +295,7 @@ test "after going back either way, the advice is what it was at that moment" {
     tab.click("Pause")
     choose(tab, if rng.below(4) == 0 { "Back to the den" } else { "Take back" })
     tab.press("f")
-    standing = leaps(twin).cut(' ').0.to_int() else panic("the leaps are a number")
+    standing = leaps(tab).cut(' ').0.to_int() else panic("the leaps are a number")
     expect advice(tab) == takeoffs[standing].advice
     twin.game = takeoffs[standing].game
     takeoffs.truncate(standing)

@@ -2,9 +2,10 @@
 import test_tabs { TestColor, css, wait }
 import ./attempt { is_aimed_at_water }
 import ./level { Level }
-import ./twin {
-  Twin, color_at, figures, hold_for, is_fur, pass, pass_hurried, pass_until, play_until, press,
-  release, rim_colors,
+import ./test_helpers/reading { result_summary }
+import ./test_helpers/twin {
+  Twin, color_at, hold_for, is_fur, pass, pass_hurried, pass_until, play_until, press, release,
+  rim_colors,
 }
 
 with test_tabs
@@ -150,7 +151,7 @@ test "starting afresh forgets what was taken back, and Hurry costs no star" {
   play_until(edit twin, game => game.fox is :trotting(way) and way.bank == :home)
   tab.key_down("f")
   wait(3s)
-  expect tab.texts(css("#summary")) == ["It took 8 leaps and 0 swims. There's fish for supper."]
+  expect result_summary(tab) == "It took 8 leaps and 0 swims. There's fish for supper."
   expect tab.stored(:local, "records") == `{"stars":{"first_thaw":3}}`
 }
 

@@ -1,18 +1,17 @@
 // Which presses and keys the buttons act on, in play and in the two dialogs.
 import random
 import test_tabs { BrowserTab, css, wait }
-import ./dock { is_lit }
 import ./hurrying { picture }
 import ./plane { Vec, distance, vec }
-import ./twin { Twin, figures, hold_for, pass, play_until, river, swim }
+import ./test_helpers/reading {
+  figures, focused_choice, highlighted_choice, is_hurry_lit, leaps, open_dialog, outcome, river,
+  warmth,
+}
+import ./test_helpers/twin { Twin, hold_for, pass, play_until, swim }
 
 with test_tabs
 
 fn on_a_phone() -> Twin { Twin(width: 390, height: 700, has_touch: true) }
-
-fn leaps(tab: BrowserTab) -> Text { figures(tab)[1] }
-
-fn open_dialog(tab: BrowserTab) -> Text? { tab.texts(css("dialog h2")).first() }
 
 test "a mouse that's pressed on Pause or Mute, and let go over Take back, presses neither" {
   var twin = on_a_phone()
@@ -143,7 +142,7 @@ test "a finger on the river presses nothing in a win's result, and Space goes on
   set_time_limit(180s)
   earlier = showing(:won).tab
   [place] = middles(earlier, "dialog .primary") else panic("one button is highlighted")
-  expect earlier.texts(css("dialog .primary")) == ["On to Alder Bend"]
+  expect highlighted_choice(earlier) == "On to Alder Bend"
   earlier.close()
 
   var twin = on_a_phone()
@@ -173,10 +172,10 @@ test "a press that began before a dialog opened does nothing in it, and doesn't 
     put_down(tab, pointer, place)
     if screen == :paused { tab.press("escape") } else { wait(1.3s) }
 
-    before = (tab.texts(css("dialog")), tab.texts(css("dialog button:focus")), figures(tab))
-    expect before.0.size == 1 and before.1.size == 1
+    before = (tab.texts(css("dialog")), focused_choice(tab), figures(tab))
+    expect before.0.size == 1
     let_go(tab, pointer)
-    expect (tab.texts(css("dialog")), tab.texts(css("dialog button:focus")), figures(tab)) == before
+    expect (tab.texts(css("dialog")), focused_choice(tab), figures(tab)) == before
   }
 }
 
@@ -204,11 +203,11 @@ test "with a finger on Hurry, another can mute, pause and carry on" {
   tab = twin.tab
   tab.finger_down("Hurry", 20, 20)
   tap_with_another(tab, "Mute")
-  expect tab.is_visible("Unmute") and is_lit(tab)
+  expect tab.is_visible("Unmute") and is_hurry_lit(tab)
   tap_with_another(tab, "Pause")
-  expect open_dialog(tab) == "Paused" and not is_lit(tab)
+  expect open_dialog(tab) == "Paused" and not is_hurry_lit(tab)
   tap_with_another(tab, "Carry on")
-  expect open_dialog(tab) is none and not is_lit(tab)
+  expect open_dialog(tab) is none and not is_hurry_lit(tab)
 
   pass(edit twin, 20)
   expect picture(twin) == expected
@@ -256,13 +255,6 @@ fn crowd(tab: BrowserTab) {
   touch(tab, place)
   slide(tab, place + vec(0, 40))
   touch(tab, vec(354, 668), finger: 3)
-}
-
-// What's showing, or else the leaps and the par.
-fn outcome(tab: BrowserTab) -> Text {
-  if tab.is_visible(css(".title")) { return "title" }
-  if tab.is_visible("Unmute") { return "muted" }
-  open_dialog(tab) else leaps(tab)
 }
 
 // The outcome of each of a screen's buttons, in the page's order.
@@ -332,16 +324,16 @@ test "on a loss, Escape leaves the result open, and Space or Enter takes back on
   set_time_limit(120s)
   key = each("space", "enter")
   tab = showing(:lost).tab
-  expect tab.texts(css("dialog .primary")) == ["Take back"]
+  expect highlighted_choice(tab) == "Take back"
   for _ in 0..3 {
     tab.press("escape")
     expect open_dialog(tab) == "Too cold to go on"
-    expect tab.texts(css("dialog button:focus")) == ["Take back"]
+    expect focused_choice(tab) == "Take back"
   }
 
   tab.press(key)
   wait(1s)
-  expect open_dialog(tab) is none and figures(tab)[1..3] == ["2 / 8", "1 of 3"]
+  expect open_dialog(tab) is none and leaps(tab) == "2 / 8" and warmth(tab) == "1 of 3"
   expect tab.has_text(css(".advice"), "stands still")
 
   // If she were crouching, this tap would let her go.
@@ -388,6 +380,6 @@ test "no run of Space and Escape discards a lost game" {
     }
 
     // Her first two swims stand, whether or not the third has been taken back.
-    expect outcome(tab) != "title" and figures(tab)[2] is "0 of 3" | "1 of 3"
+    expect outcome(tab) != "title" and warmth(tab) is "0 of 3" | "1 of 3"
   }
 }

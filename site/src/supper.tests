@@ -1,6 +1,6 @@
 // The fish, on the page. These look for its pink where the twin's rules say that it is.
 import math { tau }
-import test_tabs { TestColor, css, wait }
+import test_tabs { TestColor, wait }
 import ./attempt { is_aimed_at_water }
 import ./fish { spot_of_fish }
 import ./forecast { forecast }
@@ -9,8 +9,11 @@ import ./level { Level }
 import ./paint/camera { Camera }
 import ./paint/labels { capacity_labels }
 import ./paint/land { den_place }
-import ./plane { Vec, direction, vec }
-import ./twin { Twin, color_at, figures, pass, pass_until, play_until, press, release, rim_colors }
+import ./plane { Vec, direction }
+import ./test_helpers/reading { figures, load, result_summary }
+import ./test_helpers/twin {
+  Twin, color_at, pass, pass_until, play_until, press, release, rim_colors,
+}
 
 with test_tabs
 
@@ -39,8 +42,6 @@ fn shows_fish_on_back(twin: Twin) -> Bool {
 
 fn shows_fish_at_den(twin: Twin) -> Bool { shows_fish_at(twin, den_place(twin.game.river)) }
 
-fn load(twin: Twin) -> Text { figures(twin.tab)[0] }
-
 // She lands on the fish's floe, once a leap would leave her a piece that suits.
 fn land_by_fish(edit twin: Twin, suits: fn(Int, Bool) -> Bool) {
   spot = spot_of_fish(twin.game)
@@ -66,7 +67,7 @@ test "on each river the fish shows on its floe, goes along with it, and is put b
   var twin = open_river(level: level)
   pass(edit twin, 1)
   start = place_on_ice(twin.game)
-  expect shows_fish_at(twin, start) and not shows_fish_at_den(twin) and load(twin) == "6 kg"
+  expect shows_fish_at(twin, start) and not shows_fish_at_den(twin) and load(twin.tab) == "6 kg"
 
   pass(edit twin, 200)
   expect shows_fish_at(twin, place_on_ice(twin.game)) and not shows_fish_at(twin, start)
@@ -84,14 +85,14 @@ test "she picks the fish up by landing on its piece, and Z puts it back on the w
   expect not shows_fish_in_mouth(twin)
 
   fetch_fish(edit twin)
-  expect shows_fish_in_mouth(twin) and load(twin) == "7 kg"
+  expect shows_fish_in_mouth(twin) and load(twin.tab) == "7 kg"
   expect not shows_fish_at(twin, twin.game.ice.place_of(spot))
   expect twin.tab.is_visible("She has the fish! It adds 1 kg until she leaves it at the den.")
 
   twin.tab.press("z")
   twin.game = twin.at_last_press
   wait(50ms)
-  expect rim_colors(twin) == before and load(twin) == "6 kg"
+  expect rim_colors(twin) == before and load(twin.tab) == "6 kg"
   expect shows_fish_at(twin, place_on_ice(twin.game)) and not shows_fish_in_mouth(twin)
 }
 
@@ -102,7 +103,7 @@ test "if she lands on the other piece, the fish drifts off without her" {
   land_by_fish(edit twin, (kilos, has_fish) => kilos == 9 and not has_fish)
   pass(edit twin, 60)
   expect twin.game.fox is :riding(_) and spot_of_fish(twin.game).floe == 22
-  expect shows_fish_at(twin, place_on_ice(twin.game)) and load(twin) == "6 kg"
+  expect shows_fish_at(twin, place_on_ice(twin.game)) and load(twin.tab) == "6 kg"
 
   // The fish has pushed its piece's number toward the water, so that has a pale halo.
   labels = capacity_labels(Camera(twin.window, twin.game.river), twin.game, none)
@@ -115,16 +116,15 @@ test "she carries the fish as well as Pip, and it costs no star" {
   set_time_limit(180s)
   var twin = open_river()
   play_until(edit twin, game => game.family.carried() is not none)
-  expect load(twin) == "8 kg" and not shows_fish_at_den(twin)
+  expect load(twin.tab) == "8 kg" and not shows_fish_at_den(twin)
   expect twin.tab.is_visible("Carry Pip home. The ice now has to bear 8 kg.")
   play_until(edit twin, game => game.fox is :riding(_))
   expect shows_fish_on_back(twin)
 
   play_until(edit twin, game => game.ending() is not none)
-  expect load(twin) == "6 kg" and shows_fish_at_den(twin) and not shows_fish_on_back(twin)
+  expect load(twin.tab) == "6 kg" and shows_fish_at_den(twin) and not shows_fish_on_back(twin)
   wait(1.3s)
-  expect twin.tab.texts(css("#summary"))
-    == ["It took 8 leaps and 0 swims. There's fish for supper."]
+  expect result_summary(twin.tab) == "It took 8 leaps and 0 swims. There's fish for supper."
   expect twin.tab.stored(:local, "records") == `{"stars":{"first_thaw":3}}`
 }
 
@@ -142,15 +142,15 @@ test "she swims home with the fish, and it stays at the den as she sets out agai
       and game.ice.footing_at(game.place() + direction(game.facing()) * 35.0) is none
   })
 
-  expect shows_fish_in_mouth(twin) and load(twin) == "7 kg"
+  expect shows_fish_in_mouth(twin) and load(twin.tab) == "7 kg"
   pass_until(edit twin, game => game.fox is :trotting(_))
-  expect load(twin) == "7 kg" and not shows_fish_at_den(twin)
+  expect load(twin.tab) == "7 kg" and not shows_fish_at_den(twin)
 
   pass_until(edit twin, game => game.fox is :watching(_))
   expect figures(twin.tab) == ["6 kg", "2 / 8", "2 of 3", "Pip is waiting"]
   expect shows_fish_at_den(twin)
   play_until(edit twin, game => game.fox is :riding(_))
-  expect shows_fish_at_den(twin) and load(twin) == "6 kg"
+  expect shows_fish_at_den(twin) and load(twin.tab) == "6 kg"
 }
 
 // The colors on rings round a place, out to this many pixels.

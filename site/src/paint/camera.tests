@@ -2,7 +2,7 @@ import test_tabs { BoundingBox, css }
 import ./land { den_place }
 import ../level { Level }
 import ../river { Bank }
-import ../twin { Twin, play_until }
+import ../test_helpers/twin { Twin, play_until }
 
 with test_tabs
 

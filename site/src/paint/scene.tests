@@ -2,6 +2,7 @@
 import math { tau }
 import test_tabs { TestColor }
 import ./foxes { waiting_place }
+import ./labels { Label, capacity_labels }
 import ./land { den_place }
 import ../floe { Floe }
 import ../forecast { Split }
@@ -9,7 +10,9 @@ import ../fracture { to_point, to_vec }
 import ../outline { Outline }
 import ../plane { Vec, direction, distance, distance_to_segment }
 import ../river { Bank, half_length }
-import ../twin { Twin, color_at, is_fur, is_green, pass, pass_until, play_until, press, release }
+import ../test_helpers/twin {
+  Twin, color_at, is_fur, is_green, pass, pass_until, play_until, press, release,
+}
 
 with test_tabs
 
@@ -238,8 +241,8 @@ test "each floe that bears her has dark writing across its middle" {
 
 fn is_ink(color: TestColor) -> Bool { color.r < 110 and color.g < 150 and 120 < color.b < 180 }
 
-fn numbers_on(twin: Twin) -> List<labels.Label> {
-  labels.capacity_labels(Camera(twin.window, twin.game.river), twin.game, forecast(twin.game))
+fn numbers_on(twin: Twin) -> List<Label> {
+  capacity_labels(Camera(twin.window, twin.game.river), twin.game, forecast(twin.game))
 }
 
 test "the floe that she rides has a number, which she doesn't cover" {

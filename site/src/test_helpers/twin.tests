@@ -1,19 +1,18 @@
 // A page, and a game of the test's own that's given the same frames and the same presses. The tests
 // compare what the page shows with what the twin says is so. The page also gets a frame that takes
 // no time at each step of a test, which changes nothing, so the two agree however long they play.
-import test_tabs { BrowserTab, TestColor, css, open_blank_tab, role, wait }
-import ./attempt { is_aimed_at_water }
-import ./autopilot { Autopilot }
-import ./fracture { to_vec }
-import ./game { Game }
-import ./level { Level }
-import ./paint/camera { Camera }
-import ./plane { Vec, vec }
+import test_tabs { BrowserTab, TestColor, css, open_blank_tab, wait }
+import ./reading { river }
+import ../attempt { is_aimed_at_water }
+import ../autopilot { Autopilot }
+import ../fracture { to_vec }
+import ../game { Game }
+import ../level { Level }
+import ../paint/camera { Camera }
+import ../plane { Vec, vec }
 
 // `at_last_press` is the game as it was just before Space last went down.
 pub data Twin { tab: BrowserTab, game: Game, at_last_press: Game, window: Vec }
-
-pub fn river() -> Text { role(:img, "The river") }
 
 pub fn Twin.new(
   level: Level = :first_thaw,
@@ -71,11 +70,6 @@ pub fn hold_for(edit twin: Twin, frames: Int) {
 pub fn color_at(twin: Twin, place: Vec) -> TestColor {
   pixel = Camera(twin.window, twin.game.river).to_screen(place)
   twin.tab.color_at(river(), pixel.x, pixel.y)
-}
-
-// The load, the leaps, the warmth and then each cub.
-pub fn figures(tab: BrowserTab) -> List<Text> {
-  tab.texts(css("#load, #leaps")) + [tab.name_of(css("#warmth"))] + tab.texts(css(".cubs li"))
 }
 
 // The color at a corner of each piece of ice. It changes if the ice moves by less than a pixel.
