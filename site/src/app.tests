@@ -2,14 +2,11 @@ import test_tabs { BrowserTab, TestColor, css, open_blank_tab, wait }
 import ./attempt { is_aimed_at_water }
 import ./forecast { forecast }
 import ./plane { vec }
+import ./test_helpers/pixels { color_at, is_dark, is_fur, is_green, is_pale_blue, is_white }
 import ./test_helpers/reading { figures, leaps, load, result_summary, river, stars, warmth }
-import ./test_helpers/twin {
-  Twin, color_at, is_fur, is_green, pass, pass_until, play_until, press, release,
-}
+import ./test_helpers/twin { Twin, pass, pass_until, play_until, press, release }
 
 with test_tabs
-
-fn is_white(color: TestColor) -> Bool { color.r > 220 and color.g > 230 and color.b > 240 }
 
 test "holding Space shows the piece that she'd keep, and letting go puts her on it" {
   var twin = Twin()
@@ -240,11 +237,6 @@ fn color_of_floe(twin: Twin, capacity: Int) -> TestColor {
     else panic("there's no such floe")
   color_at(twin, floe.motion.position + vec(0, 12))
 }
-
-fn is_pale_blue(color: TestColor) -> Bool { 150 < color.r < 200 and color.b > 225 }
-
-// Dark ice lets the water show through, so its hue depends on the river.
-fn is_dark(color: TestColor) -> Bool { color.g < 160 and color.b < 190 }
 
 test "ice is white, blue or dark by what it bears, and is judged afresh when she picks up a cub" {
   set_time_limit(180s)

@@ -1,5 +1,5 @@
 import test_tabs { css, wait }
-import ./hurrying { picture, picture_after_waiting }
+import ./test_helpers/pixels { picture, picture_after_waiting }
 import ./test_helpers/reading { is_hurry_lit, leaps, river }
 import ./test_helpers/twin { Twin, hold_for, pass, pass_hurried, pass_until, play_until }
 

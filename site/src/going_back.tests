@@ -4,12 +4,11 @@ import test_tabs { BrowserTab, css, open_blank_tab, wait }
 import ./game { Game }
 import ./level { Level }
 import ./supper { fetch_fish }
+import ./test_helpers/pixels { color_at, is_fur, rim_colors }
 import ./test_helpers/reading {
   advice, choices, cubs, figures, leaps, load, result_summary, warmth,
 }
-import ./test_helpers/twin {
-  Twin, color_at, hold_for, is_fur, pass, play_until, press, release, rim_colors, swim,
-}
+import ./test_helpers/twin { Twin, hold_for, pass, play_until, press, release, swim }
 
 with test_tabs
 

@@ -1,29 +1,14 @@
 // Hurry, on the page. Most of these play a game twice, with it and without, and compare pictures.
-import test_tabs { TestColor, css, wait }
+import test_tabs { css, wait }
 import ./attempt { is_aimed_at_water }
 import ./level { Level }
+import ./test_helpers/pixels { picture, picture_after_waiting }
 import ./test_helpers/reading { result_summary }
 import ./test_helpers/twin {
-  Twin, color_at, hold_for, is_fur, pass, pass_hurried, pass_until, play_until, press, release,
-  rim_colors,
+  Twin, hold_for, pass, pass_hurried, pass_until, play_until, press, release,
 }
 
 with test_tabs
-
-// The page's picture of the twin's ice and fox. Two pages only agree if they're at the same step.
-pub fn picture(twin: Twin) -> List<TestColor> {
-  expect is_fur(color_at(twin, twin.game.place()))
-  rim_colors(twin)
-}
-
-// The picture on a page that was left alone for this many frames.
-pub fn picture_after_waiting(frames: Int, level: Level = :first_thaw) -> List<TestColor> {
-  var twin = Twin(level: level, width: 480, height: 400)
-  pass(edit twin, frames)
-  seen = picture(twin)
-  twin.tab.close()
-  seen
-}
 
 test "the pictures that these tests compare tell one frame from the next" {
   set_time_limit(120s)

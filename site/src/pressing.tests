@@ -1,8 +1,8 @@
 // Which presses and keys the buttons act on, in play and in the two dialogs.
 import random
 import test_tabs { BrowserTab, css, wait }
-import ./hurrying { picture }
 import ./plane { Vec, distance, vec }
+import ./test_helpers/pixels { picture }
 import ./test_helpers/reading {
   figures, focused_choice, highlighted_choice, is_hurry_lit, leaps, open_dialog, outcome, river,
   warmth,

@@ -1,32 +1,20 @@
 // The fish, on the page. These look for its pink where the twin's rules say that it is.
-import math { tau }
-import test_tabs { TestColor, wait }
+import test_tabs { wait }
 import ./attempt { is_aimed_at_water }
 import ./fish { spot_of_fish }
 import ./forecast { forecast }
 import ./game { Game }
 import ./level { Level }
-import ./paint/camera { Camera }
 import ./paint/labels { capacity_labels }
 import ./paint/land { den_place }
 import ./plane { Vec, direction }
-import ./test_helpers/reading { figures, load, result_summary }
-import ./test_helpers/twin {
-  Twin, color_at, pass, pass_until, play_until, press, release, rim_colors,
+import ./test_helpers/pixels {
+  Display, camera_of, color_at, colors_around, is_ink, is_pink, open_river, rim_colors,
 }
+import ./test_helpers/reading { figures, load, result_summary }
+import ./test_helpers/twin { Twin, pass, pass_until, play_until, press, release }
 
 with test_tabs
-
-// No snow falls, so that no flake can lie on a pixel that's read.
-fn open_river(level: Level = :first_thaw, width: Int = 480, height: Int = 400) -> Twin {
-  twin = Twin(level: level, width: width, height: height, pixel_ratio: 2.0)
-  twin.tab.set_reduced_motion(true)
-  twin
-}
-
-fn is_pink(color: TestColor) -> Bool { color.r > 235 and color.g < 140 and 155 < color.b < 200 }
-
-fn is_ink(color: TestColor) -> Bool { color.r < 110 and color.g < 150 and 120 < color.b < 180 }
 
 fn shows_fish_at(twin: Twin, place: Vec) -> Bool { is_pink(color_at(twin, place)) }
 
@@ -63,8 +51,7 @@ pub fn fetch_fish(edit twin: Twin) {
 
 test "on each river the fish shows on its floe, goes along with it, and is put back by R" {
   set_time_limit(180s)
-  level = each(Level.all)
-  var twin = open_river(level: level)
+  var twin = open_river(each(Level.all), :small_window)
   pass(edit twin, 1)
   start = place_on_ice(twin.game)
   expect shows_fish_at(twin, start) and not shows_fish_at_den(twin) and load(twin.tab) == "6 kg"
@@ -78,7 +65,7 @@ test "on each river the fish shows on its floe, goes along with it, and is put b
 
 test "she picks the fish up by landing on its piece, and Z puts it back on the whole floe" {
   set_time_limit(120s)
-  var twin = open_river()
+  var twin = open_river(:first_thaw, :small_window)
   spot = spot_of_fish(twin.game)
   pass(edit twin, 1)
   before = rim_colors(twin)
@@ -99,14 +86,14 @@ test "she picks the fish up by landing on its piece, and Z puts it back on the w
 // The crack leaves her the middle of this floe, so her piece never bears less than 9 kg.
 test "if she lands on the other piece, the fish drifts off without her" {
   set_time_limit(120s)
-  var twin = open_river()
+  var twin = open_river(:first_thaw, :small_window)
   land_by_fish(edit twin, (kilos, has_fish) => kilos == 9 and not has_fish)
   pass(edit twin, 60)
   expect twin.game.fox is :riding(_) and spot_of_fish(twin.game).floe == 22
   expect shows_fish_at(twin, place_on_ice(twin.game)) and load(twin.tab) == "6 kg"
 
   // The fish has pushed its piece's number toward the water, so that has a pale halo.
-  labels = capacity_labels(Camera(twin.window, twin.game.river), twin.game, none)
+  labels = capacity_labels(camera_of(twin), twin.game, none)
   number = labels.last() else panic("no floe has a number")
   colors = colors_around(twin, number.place, 5)
   expect number.words == "8" and colors.any(is_ink) and colors.count(color => color.r > 235) > 10
@@ -114,7 +101,7 @@ test "if she lands on the other piece, the fish drifts off without her" {
 
 test "she carries the fish as well as Pip, and it costs no star" {
   set_time_limit(180s)
-  var twin = open_river()
+  var twin = open_river(:first_thaw, :small_window)
   play_until(edit twin, game => game.family.carried() is not none)
   expect load(twin.tab) == "8 kg" and not shows_fish_at_den(twin)
   expect twin.tab.is_visible("Carry Pip home. The ice now has to bear 8 kg.")
@@ -130,7 +117,7 @@ test "she carries the fish as well as Pip, and it costs no star" {
 
 test "she swims home with the fish, and it stays at the den as she sets out again" {
   set_time_limit(180s)
-  var twin = open_river()
+  var twin = open_river(:first_thaw, :small_window)
   fetch_fish(edit twin)
   press(edit twin)
   pass_until(edit twin, is_aimed_at_water)
@@ -153,21 +140,12 @@ test "she swims home with the fish, and it stays at the den as she sets out agai
   expect shows_fish_at_den(twin) and load(twin.tab) == "6 kg"
 }
 
-// The colors on rings round a place, out to this many pixels.
-fn colors_around(twin: Twin, place: Vec, pixels: Int) -> List<TestColor> {
-  scale = Camera(twin.window, twin.game.river).scale
-  List.filled_by(pixels * 12, i => {
-    color_at(twin, place + direction(F64(i) * tau / 12.0) * (F64(i / 12 + 1) / scale))
-  })
-}
-
 test "on a small phone, the fish and its floe's 12 both show, and neither is on the other" {
   set_time_limit(180s)
-  (width, height) = each((320, 568), (800, 360))
-  var twin = open_river(level: :last_ice, width: width, height: height)
+  var twin = open_river(:last_ice, each(Display.small_phone, Display.sideways_phone))
   for frames in [1, 200] {
     pass(edit twin, frames)
-    labels = capacity_labels(Camera(twin.window, twin.game.river), twin.game, none)
+    labels = capacity_labels(camera_of(twin), twin.game, none)
     number = labels[spot_of_fish(twin.game).floe]
     by_number = colors_around(twin, number.place, 8)
     expect number.words == "12" and by_number.count(is_ink) > 10 and not by_number.any(is_pink)

@@ -1,6 +1,6 @@
 // These read the canvas back, and compare it with what the rules say is at each place.
 import math { tau }
-import test_tabs { TestColor }
+import test_tabs
 import ./foxes { waiting_place }
 import ./labels { Label, capacity_labels }
 import ./land { den_place }
@@ -10,27 +10,13 @@ import ../fracture { to_point, to_vec }
 import ../outline { Outline }
 import ../plane { Vec, direction, distance, distance_to_segment }
 import ../river { Bank, half_length }
-import ../test_helpers/twin {
-  Twin, color_at, is_fur, is_green, pass, pass_until, play_until, press, release,
+import ../test_helpers/pixels {
+  Display, camera_of, color_at, is_amber, is_cub_fur, is_fur, is_green, is_ink, is_pale, is_red,
+  is_white, open_river,
 }
+import ../test_helpers/twin { Twin, pass, pass_until, play_until, press, release }
 
 with test_tabs
-
-type Screen = desktop | phone
-
-// No snow falls, so that no flake can lie on a pixel that's read.
-fn open_river(screen: Screen = :desktop) -> Twin {
-  twin = match screen {
-    :desktop => Twin(level: :alder_bend)
-    :phone => Twin(level: :alder_bend, width: 390, height: 700, pixel_ratio: 2.0)
-  }
-
-  twin.tab.set_reduced_motion(true)
-  twin
-}
-
-// The top of a white or a blue floe, or a bank. Water, dark ice and a floe's side are all darker.
-fn is_pale(color: TestColor) -> Bool { color.g > 190 and color.b > 215 }
 
 // This finds the ice in the way that her paws do, which shares nothing with how it's drawn.
 fn is_on(floe: Floe, shape: Outline, place: Vec) -> Bool {
@@ -57,7 +43,7 @@ fn is_uncluttered(game: Game, place: Vec) -> Bool {
 
 test "the ice is drawn where her paws would find it, after it has cracked, drifted and turned" {
   set_time_limit(180s)
-  var twin = open_river(screen: each(Screen.all))
+  var twin = open_river(:alder_bend, each(Display.desktop, Display.phone))
   play_until(edit twin, game => game.leaps == 3 and game.fox is :riding(_))
   pass(edit twin, 60)
 
@@ -83,7 +69,7 @@ test "the ice is drawn where her paws would find it, after it has cracked, drift
 
 test "each bank is drawn from where a leap would count as landing on it" {
   set_time_limit(180s)
-  var twin = open_river(screen: each(Screen.all))
+  var twin = open_river(:alder_bend, each(Display.desktop, Display.phone))
   pass(edit twin, 1)
   for bank in Bank.all {
     for y in [-250.0, -170.0, -90.0, 90.0, 170.0, 250.0] {
@@ -98,10 +84,6 @@ test "each bank is drawn from where a leap would count as landing on it" {
 
 fn outlook(game: Game) -> Forecast { forecast(game) else panic("she isn't aiming") }
 
-fn is_amber(color: TestColor) -> Bool { color.r > 230 and 160 < color.g < 210 and color.b < 130 }
-
-fn is_white(color: TestColor) -> Bool { min(color.r, min(color.g, color.b)) > 240 }
-
 // She's aiming a middling leap at open water, well off both of the river's axes.
 fn is_aimed_aslant(game: Game) -> Bool {
   it = forecast(game) else return false
@@ -111,7 +93,7 @@ fn is_aimed_aslant(game: Game) -> Bool {
 
 test "she and her dots point the way that she'd leap, and they're lit as far as she'd go" {
   set_time_limit(180s)
-  var twin = open_river(screen: :phone)
+  var twin = open_river(:alder_bend, :phone)
   if each(false, true) { play_until(edit twin, game => game.fox is :riding(_)) }
   press(edit twin)
   pass_until(edit twin, is_aimed_aslant)
@@ -129,8 +111,6 @@ test "she and her dots point the way that she'd leap, and they're lit as far as 
   expect is_fur(color_at(twin, start - way * 27.0))
   expect not is_fur(color_at(twin, start + way * 31.0))
 }
-
-fn is_red(color: TestColor) -> Bool { color.r > color.g + 20 and color.r > 160 }
 
 // Places well inside this piece, and clear of the mark and of the tag that's above it.
 fn bare_places(game: Game, split: Split, piece: Outline) -> List<Vec> {
@@ -154,7 +134,7 @@ fn is_aimed_at_ice(game: Game, is_safe: Bool) -> Bool {
 test "her piece, the mark and the tag are green if she'd stay dry, and red if she'd sink" {
   set_time_limit(180s)
   is_safe = each(true, false)
-  var twin = open_river()
+  var twin = open_river(:alder_bend, :desktop)
   play_until(edit twin, game => game.family.carried() is not none and game.can_leap())
   press(edit twin)
   pass_until(edit twin, game => is_aimed_at_ice(game, is_safe))
@@ -178,8 +158,6 @@ test "her piece, the mark and the tag are green if she'd stay dry, and red if sh
   expect twin.tab.is_visible(sinking) == not is_safe
 }
 
-fn is_cub_fur(color: TestColor) -> Bool { color.r > 170 and 90 < color.g < 150 and color.b < 90 }
-
 // The cub hangs just beyond her nose. She's given a moment to face the way that she's going.
 fn shows_cub_in_mouth(edit twin: Twin) -> Bool {
   pass(edit twin, 3)
@@ -197,7 +175,7 @@ fn cubs_shown(twin: Twin) -> List<Bool> {
 
 test "a cub is drawn on the far bank, then in her mouth, wet or dry, and then by the den" {
   set_time_limit(180s)
-  var twin = open_river()
+  var twin = open_river(:alder_bend, :desktop)
   expect not shows_cub_in_mouth(edit twin) and cubs_shown(twin) == [true, true, false]
 
   play_until(edit twin, game => game.family.carried() is not none)
@@ -219,7 +197,7 @@ test "a cub is drawn on the far bank, then in her mouth, wet or dry, and then by
 
 test "a leap at the far bank puts a ring round the cub that she then fetches" {
   set_time_limit(180s)
-  var twin = open_river()
+  var twin = open_river(:alder_bend, :desktop)
   play_until(edit twin, game => forecast(game)?.landing is some(:bank(:far)))
   ringed = [0, 1].map(i => is_green(color_at(twin, waiting_place(twin.game, i) + vec(24, 0))))
   release(edit twin)
@@ -229,7 +207,7 @@ test "a leap at the far bank puts a ring round the cub that she then fetches" {
 
 test "each floe that bears her has dark writing across its middle" {
   set_time_limit(180s)
-  var twin = open_river()
+  var twin = open_river(:alder_bend, :desktop)
   pass(edit twin, 20)
   for floe in twin.game.ice.floes {
     middle = floe.motion.position
@@ -239,15 +217,13 @@ test "each floe that bears her has dark writing across its middle" {
   }
 }
 
-fn is_ink(color: TestColor) -> Bool { color.r < 110 and color.g < 150 and 120 < color.b < 180 }
-
 fn numbers_on(twin: Twin) -> List<Label> {
-  capacity_labels(Camera(twin.window, twin.game.river), twin.game, forecast(twin.game))
+  capacity_labels(camera_of(twin), twin.game, forecast(twin.game))
 }
 
 test "the floe that she rides has a number, which she doesn't cover" {
   set_time_limit(180s)
-  var twin = open_river(screen: each(Screen.all))
+  var twin = open_river(:alder_bend, each(Display.desktop, Display.phone))
   for leaps in 1..=3 {
     play_until(edit twin, game => game.leaps == leaps and game.fox is :riding(_))
     pass(edit twin, 30)
@@ -280,7 +256,7 @@ fn lit_dots_on_numbers(game: Game) -> List<Vec> {
 
 test "her dots leave a gap for a floe's number" {
   set_time_limit(180s)
-  var twin = open_river(screen: each(Screen.all))
+  var twin = open_river(:alder_bend, each(Display.desktop, Display.phone))
   press(edit twin)
   pass_until(edit twin, game => not lit_dots_on_numbers(game).is_empty())
   for place in lit_dots_on_numbers(twin.game) { expect not is_amber(color_at(twin, place)) }

@@ -1,14 +1,11 @@
 // A page, and a game of the test's own that's given the same frames and the same presses. The tests
 // compare what the page shows with what the twin says is so. The page also gets a frame that takes
 // no time at each step of a test, which changes nothing, so the two agree however long they play.
-import test_tabs { BrowserTab, TestColor, css, open_blank_tab, wait }
-import ./reading { river }
+import test_tabs { BrowserTab, css, open_blank_tab, wait }
 import ../attempt { is_aimed_at_water }
 import ../autopilot { Autopilot }
-import ../fracture { to_vec }
 import ../game { Game }
 import ../level { Level }
-import ../paint/camera { Camera }
 import ../plane { Vec, vec }
 
 // `at_last_press` is the game as it was just before Space last went down.
@@ -66,20 +63,6 @@ pub fn hold_for(edit twin: Twin, frames: Int) {
   pass(edit twin, frames)
   release(edit twin)
 }
-
-pub fn color_at(twin: Twin, place: Vec) -> TestColor {
-  pixel = Camera(twin.window, twin.game.river).to_screen(place)
-  twin.tab.color_at(river(), pixel.x, pixel.y)
-}
-
-// The color at a corner of each piece of ice. It changes if the ice moves by less than a pixel.
-pub fn rim_colors(twin: Twin) -> List<TestColor> {
-  twin.game.ice.floes.map(floe => color_at(twin, floe.to_river(to_vec(floe.shape.edges[0].from))))
-}
-
-pub fn is_fur(color: TestColor) -> Bool { color.r > 200 and 70 < color.g < 130 and color.b < 60 }
-
-pub fn is_green(color: TestColor) -> Bool { color.g > color.r + 40 and color.g > color.b }
 
 // Lets the autopilot play, by pressing Space on the page, until the condition is met.
 pub fn play_until(edit twin: Twin, is_done: fn(Game) -> Bool) {
