@@ -1,7 +1,8 @@
-import test_tabs { BrowserTab, TestColor, css, open_blank_tab, wait }
+import test_tabs { TestColor, css, open_blank_tab, wait }
 import ./attempt { is_aimed_at_water }
 import ./forecast { forecast }
 import ./plane { vec }
+import ./test_helpers/hands { Control, leap_with_space, let_go, look_away, put_down }
 import ./test_helpers/pixels { color_at, is_dark, is_fur, is_green, is_pale_blue, is_white }
 import ./test_helpers/reading { figures, leaps, load, result_summary, river, stars, warmth }
 import ./test_helpers/twin { Twin, pass, pass_until, play_until, press, release }
@@ -128,13 +129,7 @@ test "a jump that's interrupted never happens, and the next one works" {
   tab = Twin(width: 480, height: 400).tab
   tab.key_down("space")
   wait(600ms)
-  if each(true, false) {
-    tab.click("Pause")
-  } else {
-    tab.hide()
-    tab.show()
-  }
-
+  if each(true, false) { tab.click("Pause") } else { look_away(tab) }
   tab.key_repeat("space")
   tab.key_up("space")
   tab.click("Carry on")
@@ -144,9 +139,7 @@ test "a jump that's interrupted never happens, and the next one works" {
   tab.press("space")
   expect leaps(tab) == "0 / 8"
 
-  tab.key_down("space")
-  wait(600ms)
-  tab.key_up("space")
+  leap_with_space(tab)
   expect leaps(tab) == "1 / 8" and not tab.is_visible("Paused")
 }
 
@@ -192,9 +185,7 @@ test "a mouse that's let go over the Pause button still leaps" {
 
 test "Space that's pressed in mid air starts the next jump once she has landed" {
   tab = Twin(width: 480, height: 400).tab
-  tab.key_down("space")
-  wait(600ms)
-  tab.key_up("space")
+  leap_with_space(tab)
   tab.key_down("space")
   wait(1s)
   tab.key_up("space")
@@ -203,9 +194,7 @@ test "Space that's pressed in mid air starts the next jump once she has landed" 
 
 test "Escape pauses and carries on, and R starts over even from the dialog" {
   tab = Twin(width: 480, height: 400).tab
-  tab.key_down("space")
-  wait(600ms)
-  tab.key_up("space")
+  leap_with_space(tab)
   tab.press("escape")
   expect tab.is_visible("Paused")
   tab.press("escape")
@@ -219,9 +208,7 @@ test "Escape pauses and carries on, and R starts over even from the dialog" {
 test "muting is remembered, and Space jumps without pressing the focused button" {
   tab = Twin(width: 480, height: 400).tab
   tab.click("Mute")
-  tab.key_down("space")
-  wait(600ms)
-  tab.key_up("space")
+  leap_with_space(tab)
   expect leaps(tab) == "1 / 8" and tab.is_visible("Unmute")
 
   tab.reload()
@@ -347,29 +334,6 @@ test "a palm that brushes the screen doesn't call off a jump that Space is gathe
   expect leaps(tab) == "1 / 8"
 }
 
-// A palm is a touch that the browser cancels.
-type Control = space | mouse | finger | palm
-
-fn put_down(tab: BrowserTab, control: Control) {
-  match control {
-    :space => tab.key_down("space")
-    :mouse => {
-      tab.point_at(river(), 200, 200)
-      tab.pointer_down()
-    }
-    :finger | :palm => tab.finger_down(river(), 100, 300)
-  }
-}
-
-fn let_go(tab: BrowserTab, control: Control) {
-  match control {
-    :space => tab.key_up("space")
-    :mouse => tab.pointer_up()
-    :finger => tab.finger_up()
-    :palm => tab.cancel_touch()
-  }
-}
-
 test "a jump is ended by whatever began it, and by nothing else that comes and goes" {
   set_time_limit(120s)
   (holder, other) = (each(Control.all), each(Control.all))
@@ -377,9 +341,9 @@ test "a jump is ended by whatever began it, and by nothing else that comes and g
   // A test can only cancel every touch at once, so two fingers have a test of their own.
   if holder == other or (holder is :finger | :palm and other is :finger | :palm) { return }
   tab = Twin(width: 480, height: 400, has_touch: true).tab
-  put_down(tab, holder)
+  put_down(tab, holder, vec(200, 200))
   wait(600ms)
-  put_down(tab, other)
+  put_down(tab, other, vec(100, 300))
   let_go(tab, other)
   expect leaps(tab) == "0 / 8"
   let_go(tab, holder)

@@ -1,4 +1,6 @@
 import test_tabs { css, wait }
+import ./plane { vec }
+import ./test_helpers/hands { look_away, touch }
 import ./test_helpers/pixels { picture, picture_after_waiting }
 import ./test_helpers/reading { is_hurry_lit, leaps, river }
 import ./test_helpers/twin { Twin, hold_for, pass, pass_hurried, pass_until, play_until }
@@ -23,8 +25,7 @@ test "one finger hurries while another jumps, and looking away ends it" {
     if is_hurried { pass_hurried(edit twin, 20) } else { pass(edit twin, 60) }
     expect leaps(tab) == "1 / 50" and is_hurry_lit(tab) == is_hurried
 
-    tab.hide()
-    tab.show()
+    look_away(tab)
     expect not is_hurry_lit(tab)
     if is_hurried { tab.finger_up() }
     tab.click("Carry on")
@@ -77,7 +78,7 @@ test "neither button gathers a jump or turns her, even when Take back is grayed"
 
   // A test can't aim at a grayed button, so this goes by its place on the page.
   button = tab.bounding_box("Take back")
-  tab.finger_down(css("main"), button.x + 20.0, button.y + 20.0)
+  touch(tab, vec(button.x + 20.0, button.y + 20.0))
   pass(edit twin, 12)
   tab.finger_up()
   pass(edit twin, 8)

@@ -1,9 +1,10 @@
 // Take back and Back to the den, on the page. A twin goes back by being given an earlier game.
 import random
-import test_tabs { BrowserTab, css, open_blank_tab, wait }
+import test_tabs { css, open_blank_tab, wait }
 import ./game { Game }
 import ./level { Level }
 import ./supper { fetch_fish }
+import ./test_helpers/hands { choose }
 import ./test_helpers/pixels { color_at, is_fur, rim_colors }
 import ./test_helpers/reading {
   advice, choices, cubs, figures, leaps, load, result_summary, warmth,
@@ -13,8 +14,6 @@ import ./test_helpers/twin { Twin, hold_for, pass, play_until, press, release, s
 with test_tabs
 
 const still_advice = "Taken back. Everything stands still until you jump or Hurry."
-
-fn choose(tab: BrowserTab, choice: Str) { tab.click(css("dialog button", text: choice)) }
 
 test "Z takes a leap back, the river waits, and the same hold then makes the same pieces" {
   set_time_limit(120s)

@@ -2,6 +2,7 @@
 import test_tabs { css, wait }
 import ./attempt { is_aimed_at_water }
 import ./level { Level }
+import ./test_helpers/hands { look_away }
 import ./test_helpers/pixels { picture, picture_after_waiting }
 import ./test_helpers/reading { result_summary }
 import ./test_helpers/twin {
@@ -93,10 +94,7 @@ test "letting go, pausing, looking away, taking back or starting over ends Hurry
   match cause {
     "letting go" => tab.key_up("f")
     "pausing" => tab.press("escape")
-    "looking away" => {
-      tab.hide()
-      tab.show()
-    }
+    "looking away" => look_away(tab)
     "taking back" => {
       hold_for(edit twin, 12)
       tab.press("z")

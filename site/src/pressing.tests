@@ -2,6 +2,9 @@
 import random
 import test_tabs { BrowserTab, css, wait }
 import ./plane { Vec, distance, vec }
+import ./test_helpers/hands {
+  Control, crowd, let_go, middles, point, put_down, slide, tap_with_another, touch,
+}
 import ./test_helpers/pixels { picture }
 import ./test_helpers/reading {
   figures, focused_choice, highlighted_choice, is_hurry_lit, leaps, open_dialog, outcome, river,
@@ -47,47 +50,9 @@ fn showing(screen: Screen) -> Twin {
   twin
 }
 
-fn middles(tab: BrowserTab, selector: Str) -> List<Vec> {
-  tab.bounding_boxes(css(selector)).map(it => vec(it.x + it.width / 2.0, it.y + it.height / 2.0))
-}
-
 // These are found on the page, so a button that's added later is tried too.
 fn buttons(tab: BrowserTab) -> List<Vec> {
   middles(tab, if open_dialog(tab) is none { "button" } else { "dialog button" })
-}
-
-// The steps below go by a place in the window, which they have to give within whatever is in front.
-fn locate(tab: BrowserTab, place: Vec) -> (Text, Vec) {
-  front = css(if open_dialog(tab) is none { "main" } else { "dialog" })
-  box = tab.bounding_box(front)
-  (front, place - vec(box.x, box.y))
-}
-
-fn point(tab: BrowserTab, place: Vec) {
-  (front, at) = locate(tab, place)
-  tab.point_at(front, at.x, at.y)
-}
-
-fn touch(tab: BrowserTab, place: Vec, finger: Int = 1) {
-  (front, at) = locate(tab, place)
-  tab.finger_down(front, at.x, at.y, finger: finger)
-}
-
-fn slide(tab: BrowserTab, place: Vec) {
-  (front, at) = locate(tab, place)
-  tab.finger_move(front, at.x, at.y)
-}
-
-type Pointer = mouse | finger
-
-fn put_down(tab: BrowserTab, pointer: Pointer, place: Vec) {
-  if pointer == :finger { return touch(tab, place) }
-  point(tab, place)
-  tab.pointer_down()
-}
-
-fn let_go(tab: BrowserTab, pointer: Pointer) {
-  if pointer == :finger { tab.finger_up() } else { tab.pointer_up() }
 }
 
 test "no button acts on a press that begins or ends anywhere else" {
@@ -98,8 +63,7 @@ test "no button acts on a press that begins or ends anywhere else" {
     buttons(tab) + middles(tab, if open_dialog(tab) is none { "canvas" } else { "dialog h2" })
   for from in places {
     for to in places.filter(place => place != from) {
-      point(tab, from)
-      tab.pointer_down()
+      put_down(tab, :mouse, from)
       point(tab, to)
       tab.pointer_up()
       expect tab.screen() == before
@@ -115,7 +79,7 @@ test "no button acts on a press that begins or ends anywhere else" {
 test "a press that Take back was grayed for takes nothing back" {
   var twin = on_a_phone()
   tab = twin.tab
-  pointer = each(Pointer.all)
+  pointer = each(Control.mouse, Control.finger)
   put_down(tab, pointer, middles(tab, "button:disabled")[0])
   hold_for(edit twin, 12)
   let_go(tab, pointer)
@@ -160,7 +124,7 @@ test "a finger on the river presses nothing in a win's result, and Space goes on
 
 test "a press that began before a dialog opened does nothing in it, and doesn't move its focus" {
   set_time_limit(300s)
-  (screen, pointer) = (each(Screen.paused, Screen.lost), each(Pointer.all))
+  (screen, pointer) = (each(Screen.paused, Screen.lost), each(Control.mouse, Control.finger))
   var twin = showing(screen)
   tab = twin.tab
 
@@ -185,11 +149,6 @@ test "a tap that only just misses Pause still presses it" {
   touch(tab, vec(pause.x + 20.0, pause.y + pause.height + 2.0))
   tab.finger_up()
   expect open_dialog(tab) == "Paused"
-}
-
-fn tap_with_another(tab: BrowserTab, button: Str) {
-  tab.finger_down(button, 20, 20, finger: 2)
-  tab.finger_up(finger: 2)
 }
 
 test "with a finger on Hurry, another can mute, pause and carry on" {
@@ -246,15 +205,6 @@ test "a finger that's still on Hurry doesn't stop a tap on the result's Take bac
   wait(1.3s)
   tap_with_another(tab, css("dialog button", text: "Take back"))
   expect open_dialog(tab) is none and leaps(tab) == "2 / 8"
-}
-
-// One finger slides about and stays down, and another rests where Hurry is.
-fn crowd(tab: BrowserTab) {
-  [place] = middles(tab, if open_dialog(tab) is none { "canvas" } else { "dialog h2" })
-    else panic("there's one river, and a dialog has one heading")
-  touch(tab, place)
-  slide(tab, place + vec(0, 40))
-  touch(tab, vec(354, 668), finger: 3)
 }
 
 // The outcome of each of a screen's buttons, in the page's order.
