@@ -5,7 +5,7 @@ import ./plane { vec }
 import ./test_helpers/hands { Control, leap_with_space, let_go, look_away, put_down }
 import ./test_helpers/pixels { color_at, is_dark, is_fur, is_green, is_pale_blue, is_white }
 import ./test_helpers/reading { figures, leaps, load, result_summary, river, stars, warmth }
-import ./test_helpers/twin { Twin, pass, pass_until, play_until, press, release }
+import ./test_helpers/twin { Twin, leap_at_water, pass, pass_until, play_until, press, release }
 
 with test_tabs
 
@@ -71,9 +71,7 @@ test "three swims end the game with no stars, and it can be tried again" {
   var twin = Twin(width: 480, height: 400)
   tab = twin.tab
   for left in [2, 1, 0] {
-    press(edit twin)
-    pass_until(edit twin, is_aimed_at_water)
-    release(edit twin)
+    leap_at_water(edit twin)
     pass_until(edit twin, game => game.fox is :swimming(_))
     expect tab.is_visible("Open water! She swims back. Take back (Z) undoes it.")
     expect warmth(tab) == "{left} of 3"
@@ -89,9 +87,7 @@ test "three swims end the game with no stars, and it can be tried again" {
 test "a win with a swim saves two stars, for the river that was played" {
   set_time_limit(180s)
   var twin = Twin(level: :alder_bend, width: 480, height: 400)
-  press(edit twin)
-  pass_until(edit twin, is_aimed_at_water)
-  release(edit twin)
+  leap_at_water(edit twin)
   play_until(edit twin, game => game.family.home_count() == 1)
   play_until(edit twin, game => game.ending() is not none)
   expect twin.game.ending() == :all_home and twin.game.swims == 1 and twin.game.leaps <= 17

@@ -1,43 +1,11 @@
 import test_tabs { css, wait }
 import ./plane { vec }
-import ./test_helpers/hands { look_away, touch }
+import ./test_helpers/hands { touch }
 import ./test_helpers/pixels { picture, picture_after_waiting }
 import ./test_helpers/reading { is_hurry_lit, leaps, river }
-import ./test_helpers/twin { Twin, hold_for, pass, pass_hurried, pass_until, play_until }
+import ./test_helpers/twin { Twin, hold_for, pass, pass_until, play_until }
 
 with test_tabs
-
-test "one finger hurries while another jumps, and looking away ends it" {
-  set_time_limit(120s)
-  pictures = [false, true].map(is_hurried => {
-    var twin = Twin(level: :last_ice, width: 320, height: 568, has_touch: true)
-    tab = twin.tab
-    if is_hurried { tab.finger_down("Hurry", 20, 20) }
-    if is_hurried { pass_hurried(edit twin, 4) } else { pass(edit twin, 12) }
-    expect is_hurry_lit(tab) == is_hurried
-
-    tab.finger_down(river(), 100, 300, finger: 2)
-    twin.game.gather()
-    pass(edit twin, 12)
-    tab.finger_up(finger: 2)
-    twin.game.release()
-    pass_until(edit twin, game => game.fox is not :leaping(_))
-    if is_hurried { pass_hurried(edit twin, 20) } else { pass(edit twin, 60) }
-    expect leaps(tab) == "1 / 50" and is_hurry_lit(tab) == is_hurried
-
-    look_away(tab)
-    expect not is_hurry_lit(tab)
-    if is_hurried { tab.finger_up() }
-    tab.click("Carry on")
-    pass(edit twin, 20)
-    expect not is_hurry_lit(tab)
-    seen = picture(twin)
-    tab.close()
-    seen
-  })
-
-  expect pictures[0] == pictures[1]
-}
 
 test "Hurry's button is lit until whatever holds it lets go, wherever that is" {
   set_time_limit(120s)

@@ -1,15 +1,16 @@
-// Take back and Back to the den, on the page. A twin goes back by being given an earlier game.
+// Take back and Back to the den, on the page.
 import random
 import test_tabs { css, open_blank_tab, wait }
 import ./game { Game }
 import ./level { Level }
-import ./supper { fetch_fish }
 import ./test_helpers/hands { choose }
 import ./test_helpers/pixels { color_at, is_fur, rim_colors }
 import ./test_helpers/reading {
   advice, choices, cubs, figures, leaps, load, result_summary, warmth,
 }
-import ./test_helpers/twin { Twin, hold_for, pass, play_until, press, release, swim }
+import ./test_helpers/twin {
+  Twin, fetch_fish, hold_for, pass, play_until, press, release, set_going, swim, take_back,
+}
 
 with test_tabs
 
@@ -29,8 +30,7 @@ test "Z takes a leap back, the river waits, and the same hold then makes the sam
   after = rim_colors(twin)
   expect (before.size, after.size) == (22, 23) and leaps(tab) == "1 / 8"
 
-  tab.press("z")
-  twin.game = twin.at_last_press
+  take_back(edit twin)
   for time in [50ms, 5s] {
     wait(time)
     expect rim_colors(twin) == before and is_fur(color_at(twin, twin.game.place()))
@@ -134,17 +134,16 @@ test "a third swim can be taken back, from the result or just before it" {
   expect tab.is_visible("Wet paws! Leap on, or Take back (Z) to try that leap again.")
   swim(edit twin)
 
-  (delay, way) = each((1.3s, "Take back"), (1.3s, "z"), (1.1s, "z"))
+  (delay, is_from_dialog) = each((1.3s, true), (1.3s, false), (1.1s, false))
   wait(delay)
   expect tab.is_visible("Too cold to go on") == (delay == 1.3s)
-  if way == "z" { tab.press("z") } else { choose(tab, way) }
+  take_back(edit twin, is_from_dialog: is_from_dialog)
   wait(2s)
   expect not tab.is_visible("Too cold to go on") and tab.is_visible(still_advice)
   expect figures(tab) == ["6 kg", "2 / 8", "1 of 3", "Pip is waiting"]
-  expect is_fur(color_at(twin, twin.at_last_press.place()))
+  expect is_fur(color_at(twin, twin.game.place()))
 
   // The game can be lost again, and taken back again.
-  twin.game = twin.at_last_press
   swim(edit twin)
   wait(1.3s)
   expect result_summary(tab).ends_with("1 leap was taken back.")
@@ -168,8 +167,7 @@ test "a cub that's home goes back into her mouth, and a Space that was held make
   tab = twin.tab
   tab.key_down("space")
   wait(600ms)
-  tab.press("z")
-  twin.game = twin.at_last_press
+  take_back(edit twin)
   wait(50ms)
   still = rim_colors(twin)
 
@@ -213,11 +211,8 @@ test "a win after a swim was taken back earns two stars, and is final" {
   var twin = Twin(width: 480, height: 400)
   tab = twin.tab
   swim(edit twin)
-  tab.press("z")
-
-  // Two taps set the river going, and leave her turning as she was.
-  twin.game = twin.at_last_press
-  for _ in 0..2 { hold_for(edit twin, 0) }
+  take_back(edit twin)
+  set_going(edit twin)
   play_until(edit twin, game => game.ending() is not none)
   tab.press("z")
   tab.click("Pause")

@@ -1,15 +1,32 @@
 // Hurry, on the page. Most of these play a game twice, with it and without, and compare pictures.
 import test_tabs { css, wait }
-import ./attempt { is_aimed_at_water }
 import ./level { Level }
 import ./test_helpers/hands { look_away }
 import ./test_helpers/pixels { picture, picture_after_waiting }
-import ./test_helpers/reading { result_summary }
+import ./test_helpers/reading { is_hurry_lit, leaps, result_summary, river }
 import ./test_helpers/twin {
-  Twin, hold_for, pass, pass_hurried, pass_until, play_until, press, release,
+  Twin, hold_for, leap_at_water, pass, pass_until, play_until, set_going, take_back,
 }
 
 with test_tabs
+
+// Plays a game without Hurry and then with it. Both must leave the page with the same picture.
+fn expect_same_with_hurry(play: fn(Bool) -> Twin) {
+  pictures = [false, true].map(is_hurried => {
+    twin = play(is_hurried)
+    seen = picture(twin)
+    twin.tab.close()
+    seen
+  })
+
+  expect pictures[0] == pictures[1]
+}
+
+// With Hurry held, each of the page's frames should be three of the twin's steps.
+fn pass_steps(edit twin: Twin, steps: Int, is_hurried: Bool) {
+  for _ in 0..steps { twin.game.advance(0.05) }
+  wait(50ms * if is_hurried { steps / 3 } else { steps })
+}
 
 test "the pictures that these tests compare tell one frame from the next" {
   set_time_limit(120s)
@@ -19,7 +36,7 @@ test "the pictures that these tests compare tell one frame from the next" {
 test "two seconds of Hurry leave the ice and the fox where six seconds of waiting do" {
   set_time_limit(180s)
   rate = each(20, 60)
-  pictures = [false, true].map(is_hurried => {
+  expect_same_with_hurry(is_hurried => {
     var twin = Twin(level: :last_ice, width: 480, height: 400, frame_rate: rate)
     if is_hurried { twin.tab.key_down("f") }
     wait(if is_hurried { 2s } else { 6s })
@@ -27,17 +44,13 @@ test "two seconds of Hurry leave the ice and the fox where six seconds of waitin
     // A test's frames are a whole number of milliseconds apart.
     millis = 1000 / rate
     for _ in 0..6000 / millis { twin.game.advance(F64(millis) / 1000.0) }
-    seen = picture(twin)
-    twin.tab.close()
-    seen
+    twin
   })
-
-  expect pictures[0] == pictures[1]
 }
 
 test "a jump and its flight take their usual time, and Hurry then goes on" {
   set_time_limit(120s)
-  pictures = [false, true].map(is_hurried => {
+  expect_same_with_hurry(is_hurried => {
     var twin = Twin(width: 480, height: 400)
     if is_hurried { twin.tab.key_down("f") }
 
@@ -45,23 +58,17 @@ test "a jump and its flight take their usual time, and Hurry then goes on" {
     hold_for(edit twin, 25)
     expect twin.game.fox is :leaping(leap) and (leap.to - leap.from).length().is_near(240.0, 15.0)
     pass_until(edit twin, game => game.fox is not :leaping(_))
-    if is_hurried { pass_hurried(edit twin, 20) } else { pass(edit twin, 60) }
-    seen = picture(twin)
-    twin.tab.close()
-    seen
+    pass_steps(edit twin, 60, is_hurried)
+    twin
   })
-
-  expect pictures[0] == pictures[1]
 }
 
 test "a press that waits for her to be ready slows the game in the very step that she is" {
   set_time_limit(120s)
   head_start = each(0..3)
-  pictures = [false, true].map(is_hurried => {
+  expect_same_with_hurry(is_hurried => {
     var twin = Twin(width: 480, height: 400)
-    press(edit twin)
-    pass_until(edit twin, is_aimed_at_water)
-    release(edit twin)
+    leap_at_water(edit twin)
     pass_until(edit twin, game => game.fox is :swimming(_))
     pass(edit twin, head_start)
 
@@ -76,12 +83,36 @@ test "a press that waits for her to be ready slows the game in the very step tha
     wait(50ms * if is_hurried { steps.ceil_div(3) } else { steps })
     twin.game.gather()
     pass(edit twin, 12)
-    seen = picture(twin)
-    twin.tab.close()
-    seen
+    twin
   })
+}
 
-  expect pictures[0] == pictures[1]
+test "one finger hurries while another jumps, and looking away ends it" {
+  set_time_limit(120s)
+  expect_same_with_hurry(is_hurried => {
+    var twin = Twin(level: :last_ice, width: 320, height: 568, has_touch: true)
+    tab = twin.tab
+    if is_hurried { tab.finger_down("Hurry", 20, 20) }
+    pass_steps(edit twin, 12, is_hurried)
+    expect is_hurry_lit(tab) == is_hurried
+
+    tab.finger_down(river(), 100, 300, finger: 2)
+    twin.game.gather()
+    pass(edit twin, 12)
+    tab.finger_up(finger: 2)
+    twin.game.release()
+    pass_until(edit twin, game => game.fox is not :leaping(_))
+    pass_steps(edit twin, 60, is_hurried)
+    expect leaps(tab) == "1 / 50" and is_hurry_lit(tab) == is_hurried
+
+    look_away(tab)
+    expect not is_hurry_lit(tab)
+    if is_hurried { tab.finger_up() }
+    tab.click("Carry on")
+    pass(edit twin, 20)
+    expect not is_hurry_lit(tab)
+    twin
+  })
 }
 
 test "letting go, pausing, looking away, taking back or starting over ends Hurry" {
@@ -97,9 +128,8 @@ test "letting go, pausing, looking away, taking back or starting over ends Hurry
     "looking away" => look_away(tab)
     "taking back" => {
       hold_for(edit twin, 12)
-      tab.press("z")
-      twin.game = twin.at_last_press
-      for _ in 0..2 { hold_for(edit twin, 0) }
+      take_back(edit twin)
+      set_going(edit twin)
     }
     else => tab.press("r")
   }
@@ -115,11 +145,10 @@ test "Hurry sets a river going that was standing still, and hurries it" {
   expected = picture_after_waiting(30)
   var twin = Twin(width: 480, height: 400)
   hold_for(edit twin, 12)
-  twin.tab.press("z")
-  twin.game = twin.at_last_press
+  take_back(edit twin)
   wait(1s)
   twin.tab.key_down("f")
-  pass_hurried(edit twin, 10)
+  pass_steps(edit twin, 30, true)
   expect picture(twin) == expected
 }
 

@@ -10,7 +10,7 @@ import ./test_helpers/reading {
   figures, focused_choice, highlighted_choice, is_hurry_lit, leaps, open_dialog, outcome, river,
   warmth,
 }
-import ./test_helpers/twin { Twin, hold_for, pass, play_until, swim }
+import ./test_helpers/twin { Twin, hold_for, pass, play_until, swim, take_back }
 
 with test_tabs
 
@@ -130,8 +130,7 @@ test "a press that began before a dialog opened does nothing in it, and doesn't 
 
   // The river is pressed wherever a part of the dialog will be, and above it.
   for place in middles(tab, "button, dialog h2") + [vec(111, 80)] {
-    tab.press("z")
-    twin.game = twin.at_last_press
+    take_back(edit twin)
     swim(edit twin)
     put_down(tab, pointer, place)
     if screen == :paused { tab.press("escape") } else { wait(1.3s) }

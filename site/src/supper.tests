@@ -1,8 +1,6 @@
 // The fish, on the page. These look for its pink where the twin's rules say that it is.
 import test_tabs { wait }
-import ./attempt { is_aimed_at_water }
 import ./fish { spot_of_fish }
-import ./forecast { forecast }
 import ./game { Game }
 import ./level { Level }
 import ./paint/labels { capacity_labels }
@@ -12,7 +10,9 @@ import ./test_helpers/pixels {
   Display, camera_of, color_at, colors_around, is_ink, is_pink, open_river, rim_colors,
 }
 import ./test_helpers/reading { figures, load, result_summary }
-import ./test_helpers/twin { Twin, pass, pass_until, play_until, press, release }
+import ./test_helpers/twin {
+  Twin, fetch_fish, land_by_fish, leap_at_water, pass, pass_until, play_until, take_back,
+}
 
 with test_tabs
 
@@ -29,25 +29,6 @@ fn shows_fish_on_back(twin: Twin) -> Bool {
 }
 
 fn shows_fish_at_den(twin: Twin) -> Bool { shows_fish_at(twin, den_place(twin.game.river)) }
-
-// She lands on the fish's floe, once a leap would leave her a piece that suits.
-fn land_by_fish(edit twin: Twin, suits: fn(Int, Bool) -> Bool) {
-  spot = spot_of_fish(twin.game)
-  press(edit twin)
-  pass_until(edit twin, game => {
-    :ice(split) = forecast(game)?.landing else return false
-    split.footing.floe == spot.floe and suits(split.capacity(), split.kept.covers(spot.paws))
-  })
-
-  release(edit twin)
-  pass_until(edit twin, game => game.fox is not :leaping(_))
-}
-
-// She's given a moment to settle on her piece.
-pub fn fetch_fish(edit twin: Twin) {
-  land_by_fish(edit twin, (kilos, has_fish) => kilos >= 10 and has_fish)
-  pass(edit twin, 10)
-}
 
 test "on each river the fish shows on its floe, goes along with it, and is put back by R" {
   set_time_limit(180s)
@@ -76,8 +57,7 @@ test "she picks the fish up by landing on its piece, and Z puts it back on the w
   expect not shows_fish_at(twin, twin.game.ice.place_of(spot))
   expect twin.tab.is_visible("She has the fish! It adds 1 kg until she leaves it at the den.")
 
-  twin.tab.press("z")
-  twin.game = twin.at_last_press
+  take_back(edit twin)
   wait(50ms)
   expect rim_colors(twin) == before and load(twin.tab) == "6 kg"
   expect shows_fish_at(twin, place_on_ice(twin.game)) and not shows_fish_in_mouth(twin)
@@ -119,9 +99,7 @@ test "she swims home with the fish, and it stays at the den as she sets out agai
   set_time_limit(180s)
   var twin = open_river(:first_thaw, :small_window)
   fetch_fish(edit twin)
-  press(edit twin)
-  pass_until(edit twin, is_aimed_at_water)
-  release(edit twin)
+  leap_at_water(edit twin)
 
   // She swims under any ice that's in her way.
   pass_until(edit twin, game => {

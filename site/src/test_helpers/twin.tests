@@ -2,8 +2,11 @@
 // compare what the page shows with what the twin says is so. The page also gets a frame that takes
 // no time at each step of a test, which changes nothing, so the two agree however long they play.
 import test_tabs { BrowserTab, css, open_blank_tab, wait }
+import ./hands { choose }
 import ../attempt { is_aimed_at_water }
 import ../autopilot { Autopilot }
+import ../fish { spot_of_fish }
+import ../forecast { forecast }
 import ../game { Game }
 import ../level { Level }
 import ../plane { Vec, vec }
@@ -38,12 +41,6 @@ pub fn Twin.new(
 
 pub fn pass(edit twin: Twin, frames: Int) {
   for _ in 0..frames { twin.game.advance(0.05) }
-  wait(50ms * frames)
-}
-
-// The same with Hurry held, when each of the page's frames should be three of the twin's.
-pub fn pass_hurried(edit twin: Twin, frames: Int) {
-  for _ in 0..3 * frames { twin.game.advance(0.05) }
   wait(50ms * frames)
 }
 
@@ -91,10 +88,44 @@ pub fn pass_until(edit twin: Twin, is_done: fn(Game) -> Bool) {
   wait(50ms * frames)
 }
 
-// She leaps at open water, and swims back to the bank.
-pub fn swim(edit twin: Twin) {
+pub fn leap_at_water(edit twin: Twin) {
   press(edit twin)
   pass_until(edit twin, is_aimed_at_water)
   release(edit twin)
+}
+
+// She leaps at open water, and swims back to the bank.
+pub fn swim(edit twin: Twin) {
+  leap_at_water(edit twin)
   pass_until(edit twin, game => game.fox is :watching(_))
+}
+
+// She lands on the fish's floe, once a leap would leave her a piece that suits.
+pub fn land_by_fish(edit twin: Twin, suits: fn(Int, Bool) -> Bool) {
+  spot = spot_of_fish(twin.game)
+  press(edit twin)
+  pass_until(edit twin, game => {
+    :ice(split) = forecast(game)?.landing else return false
+    split.footing.floe == spot.floe and suits(split.capacity(), split.kept.covers(spot.paws))
+  })
+
+  release(edit twin)
+  pass_until(edit twin, game => game.fox is not :leaping(_))
+}
+
+// She's given a moment to settle on her piece.
+pub fn fetch_fish(edit twin: Twin) {
+  land_by_fish(edit twin, (kilos, has_fish) => kilos >= 10 and has_fish)
+  pass(edit twin, 10)
+}
+
+// The twin goes back by being given its earlier game, so this only follows the page for one leap.
+pub fn take_back(edit twin: Twin, is_from_dialog: Bool = false) {
+  if is_from_dialog { choose(twin.tab, "Take back") } else { twin.tab.press("z") }
+  twin.game = twin.at_last_press
+}
+
+// Two taps set a still river going, and leave her turning as she was.
+pub fn set_going(edit twin: Twin) {
+  for _ in 0..2 { hold_for(edit twin, 0) }
 }
