@@ -1,6 +1,6 @@
 import test_tabs { TestColor, css, open_blank_tab, wait }
-import ./attempt { is_aimed_at_water }
 import ./forecast { forecast }
+import ./game { is_aimed_at_water }
 import ./plane { vec }
 import ./test_helpers/hands { Control, leap_with_space, let_go, look_away, put_down }
 import ./test_helpers/pixels { color_at, is_dark, is_fur, is_green, is_pale_blue, is_white }

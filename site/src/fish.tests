@@ -1,18 +1,8 @@
-import ./floe { Floe, slab }
+import ./floe { slab }
 import ./fracture { to_vec }
-import ./game { Game }
+import ./game { spot_of_fish }
 import ./level { Level }
-import ./plane { Vec, distance, vec }
-
-// A fish that lies at this place on the river, on the first of these floes.
-pub fn lying_at(place: Vec, floes: [Floe]) -> Fish {
-  :on_ice(Footing { floe: 0, paws: to_point(floes[0].to_shape(place)) })
-}
-
-pub fn spot_of_fish(game: Game) -> Footing {
-  :on_ice(spot) = game.fish else panic("the fish isn't on the ice")
-  spot
-}
+import ./plane { distance, vec }
 
 test "on each river it starts on the floe that the ticket names, and adds no ice" {
   games = Level.all.map(level => level.start())

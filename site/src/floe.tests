@@ -1,10 +1,5 @@
 import math { pi }
-import ./fracture { crack_along, outline_through, to_point }
-
-pub fn slab(width: F64, height: F64, position: Vec, angle: F64 = 0.0) -> Floe {
-  corners = [vec(0, 0), vec(width, 0), vec(width, height), vec(0, height)]
-  Floe(outline_through(corners), Motion { position, angle })
-}
+import ./fracture { crack_along, to_point }
 
 test "a floe bears a kilogram for every 400 square units, and no more" {
   exact = slab(60, 40, vec(0, 0))

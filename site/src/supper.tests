@@ -1,7 +1,6 @@
 // The fish, on the page. These look for its pink where the twin's rules say that it is.
 import test_tabs { wait }
-import ./fish { spot_of_fish }
-import ./game { Game }
+import ./game { fish_place, spot_of_fish }
 import ./level { Level }
 import ./paint/labels { capacity_labels }
 import ./paint/land { den_place }
@@ -18,8 +17,6 @@ with test_tabs
 
 fn shows_fish_at(twin: Twin, place: Vec) -> Bool { is_pink(color_at(twin, place)) }
 
-fn place_on_ice(game: Game) -> Vec { game.ice.place_of(spot_of_fish(game)) }
-
 fn shows_fish_in_mouth(twin: Twin) -> Bool {
   shows_fish_at(twin, twin.game.place() + direction(twin.game.facing()) * 35.0)
 }
@@ -34,11 +31,11 @@ test "on each river the fish shows on its floe, goes along with it, and is put b
   set_time_limit(180s)
   var twin = open_river(each(Level.all), :small_window)
   pass(edit twin, 1)
-  start = place_on_ice(twin.game)
+  start = fish_place(twin.game)
   expect shows_fish_at(twin, start) and not shows_fish_at_den(twin) and load(twin.tab) == "6 kg"
 
   pass(edit twin, 200)
-  expect shows_fish_at(twin, place_on_ice(twin.game)) and not shows_fish_at(twin, start)
+  expect shows_fish_at(twin, fish_place(twin.game)) and not shows_fish_at(twin, start)
   twin.tab.press("r")
   wait(50ms)
   expect shows_fish_at(twin, start)
@@ -60,7 +57,7 @@ test "she picks the fish up by landing on its piece, and Z puts it back on the w
   take_back(edit twin)
   wait(50ms)
   expect rim_colors(twin) == before and load(twin.tab) == "6 kg"
-  expect shows_fish_at(twin, place_on_ice(twin.game)) and not shows_fish_in_mouth(twin)
+  expect shows_fish_at(twin, fish_place(twin.game)) and not shows_fish_in_mouth(twin)
 }
 
 // The crack leaves her the middle of this floe, so her piece never bears less than 9 kg.
@@ -70,7 +67,7 @@ test "if she lands on the other piece, the fish drifts off without her" {
   land_by_fish(edit twin, (kilos, has_fish) => kilos == 9 and not has_fish)
   pass(edit twin, 60)
   expect twin.game.fox is :riding(_) and spot_of_fish(twin.game).floe == 22
-  expect shows_fish_at(twin, place_on_ice(twin.game)) and load(twin.tab) == "6 kg"
+  expect shows_fish_at(twin, fish_place(twin.game)) and load(twin.tab) == "6 kg"
 
   // The fish has pushed its piece's number toward the water, so that has a pale halo.
   labels = capacity_labels(camera_of(twin), twin.game, none)
@@ -127,7 +124,7 @@ test "on a small phone, the fish and its floe's 12 both show, and neither is on 
     number = labels[spot_of_fish(twin.game).floe]
     by_number = colors_around(twin, number.place, 8)
     expect number.words == "12" and by_number.count(is_ink) > 10 and not by_number.any(is_pink)
-    by_fish = colors_around(twin, place_on_ice(twin.game), 3)
+    by_fish = colors_around(twin, fish_place(twin.game), 3)
     expect by_fish.count(is_pink) > 18 and not by_fish.any(is_ink)
   }
 }

@@ -1,8 +1,7 @@
 import test_tabs { BoundingBox }
-import ../fish { spot_of_fish }
 import ../floe { slab }
 import ../forecast { forecast }
-import ../game { aiming_at, aiming_at_fish, spare_floe }
+import ../game { aiming_at, aiming_at_fish, spare_floe, spot_of_fish }
 import ../level { Level }
 
 test "the tag gives her piece's capacity, and not the whole floe's" {

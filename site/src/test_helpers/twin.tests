@@ -3,11 +3,9 @@
 // no time at each step of a test, which changes nothing, so the two agree however long they play.
 import test_tabs { BrowserTab, css, open_blank_tab, wait }
 import ./hands { choose }
-import ../attempt { is_aimed_at_water }
 import ../autopilot { Autopilot }
-import ../fish { spot_of_fish }
 import ../forecast { forecast }
-import ../game { Game }
+import ../game { Game, is_aimed_at_water, spot_of_fish }
 import ../level { Level }
 import ../plane { Vec, vec }
 
