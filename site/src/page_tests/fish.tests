@@ -1,15 +1,15 @@
-// The fish, on the page. These look for its pink where the twin's rules say that it is.
+// What the page shows of the fish. These look for its pink where the twin's rules say that it is.
 import test_tabs { wait }
-import ./game { fish_place, spot_of_fish }
-import ./level { Level }
-import ./paint/labels { capacity_labels }
-import ./paint/land { den_place }
-import ./plane { Vec, direction }
-import ./test_helpers/pixels {
+import ../game { fish_place, spot_of_fish }
+import ../level { Level }
+import ../paint/labels { capacity_labels }
+import ../paint/land { den_place }
+import ../plane { Vec, direction }
+import ../test_helpers/pixels {
   Display, camera_of, color_at, colors_around, is_ink, is_pink, open_river, rim_colors,
 }
-import ./test_helpers/reading { figures, load, result_summary }
-import ./test_helpers/twin {
+import ../test_helpers/reading { figures, load, result_summary }
+import ../test_helpers/twin {
   Twin, fetch_fish, land_by_fish, leap_at_water, pass, pass_until, play_until, take_back,
 }
 
