@@ -1,6 +1,6 @@
 // Take back and Back to the den, on the page.
 import random
-import test_tabs { css, open_blank_tab, wait }
+import test_tabs { css, wait }
 import ./game { Game }
 import ./level { Level }
 import ./test_helpers/hands { choose }
@@ -8,6 +8,7 @@ import ./test_helpers/pixels { color_at, is_fur, rim_colors }
 import ./test_helpers/reading {
   advice, choices, cubs, figures, leaps, load, result_summary, warmth,
 }
+import ./test_helpers/screens { open_title }
 import ./test_helpers/twin {
   Twin, fetch_fish, hold_for, pass, play_until, press, release, set_going, swim, take_back,
 }
@@ -117,10 +118,7 @@ test "all five choices, both keys and the fish show in the pause dialog, without
 }
 
 test "Z does nothing to the game behind the title" {
-  tab = open_blank_tab()
-  tab.resize(480, 400)
-  tab.set_frame_rate(20)
-  tab.visit("/")
+  tab = open_title()
   wait(5s)
   tab.press("z")
   expect tab.is_visible("Play First Thaw")

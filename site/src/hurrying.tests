@@ -1,5 +1,5 @@
 // Hurry, on the page. Most of these play a game twice, with it and without, and compare pictures.
-import test_tabs { css, wait }
+import test_tabs { wait }
 import ./level { Level }
 import ./test_helpers/hands { look_away }
 import ./test_helpers/pixels { picture, picture_after_waiting }
@@ -167,9 +167,31 @@ test "starting afresh forgets what was taken back, and Hurry costs no star" {
   expect tab.stored(:local, "records") == `{"stars":{"first_thaw":3}}`
 }
 
-test "the pause dialog lists the keys for Take back and Hurry" {
-  tab = Twin().tab
-  tab.click("Pause")
-  expect tab.texts(css(".keys dt"))[..2] == ["Take back", "Hurry (hold)"]
-  expect tab.texts(css(".keys dd"))[..2] == ["Z", "F"]
+test "Hurry's button is lit until whatever holds it lets go, wherever that is" {
+  set_time_limit(120s)
+  tab = Twin(width: 480, height: 400, has_touch: true).tab
+  tab.point_at("Hurry", 20, 20)
+  tab.pointer_down()
+  tab.point_at(river(), 200, 200)
+  expect is_hurry_lit(tab)
+  tab.pointer_up()
+  expect not is_hurry_lit(tab)
+
+  tab.focus("Hurry")
+  tab.key_down("enter")
+  expect is_hurry_lit(tab)
+  tab.key_up("enter")
+  expect not is_hurry_lit(tab)
+
+  // Two can hold it at once.
+  tab.finger_down("Hurry", 20, 20)
+  tab.key_down("f")
+  tab.key_up("f")
+  tab.finger_move(river(), 200, 200)
+  expect is_hurry_lit(tab)
+  tab.key_down("f")
+  tab.cancel_touch()
+  expect is_hurry_lit(tab)
+  tab.key_up("f")
+  expect not is_hurry_lit(tab) and leaps(tab) == "0 / 8"
 }
