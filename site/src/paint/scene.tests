@@ -1,19 +1,21 @@
 // These read the canvas back, and compare it with what the rules say is at each place.
 import math { tau }
-import test_tabs
+import test_tabs { TestColor }
 import ./foxes { waiting_place }
 import ./labels { Label, capacity_labels }
 import ./land { den_place }
 import ../floe { Floe }
 import ../forecast { Split }
 import ../fracture { to_point, to_vec }
+import ../game { is_aimed_at_water }
 import ../outline { Outline }
 import ../plane { Vec, direction, distance, distance_to_segment }
 import ../river { Bank, half_length }
 import ../test_helpers/pixels {
-  Display, camera_of, color_at, is_amber, is_cub_fur, is_fur, is_green, is_ink, is_pale, is_red,
-  is_white, open_river,
+  Display, camera_of, color_at, is_amber, is_cub_fur, is_dark, is_fur, is_green, is_ink, is_pale,
+  is_pale_blue, is_red, is_white, open_river,
 }
+import ../test_helpers/reading { load }
 import ../test_helpers/twin { Twin, pass, pass_until, play_until, press, release }
 
 with test_tabs
@@ -260,4 +262,33 @@ test "her dots leave a gap for a floe's number" {
   press(edit twin)
   pass_until(edit twin, game => not lit_dots_on_numbers(game).is_empty())
   for place in lit_dots_on_numbers(twin.game) { expect not is_amber(color_at(twin, place)) }
+}
+
+// A patch of this floe that's clear of its number.
+fn color_of_floe(twin: Twin, capacity: Int) -> TestColor {
+  floe = twin.game.ice.floes.first_where(it => it.capacity() == capacity)
+    else panic("there's no such floe")
+  color_at(twin, floe.motion.position + vec(0, 12))
+}
+
+test "ice is white, blue or dark by what it bears, and is judged afresh when she picks up a cub" {
+  set_time_limit(180s)
+  var twin = Twin(level: :clover_pool)
+  pass(edit twin, 1)
+  expect is_white(color_of_floe(twin, 13)) and is_pale_blue(color_of_floe(twin, 11))
+  expect is_dark(color_of_floe(twin, 3))
+
+  play_until(edit twin, game => game.family.carried() is not none)
+  expect load(twin.tab) == "8 kg"
+  expect is_white(color_of_floe(twin, 16)) and is_pale_blue(color_of_floe(twin, 13))
+  expect is_pale_blue(color_of_floe(twin, 8)) and is_dark(color_of_floe(twin, 7))
+}
+
+test "a leap that would get her wet is marked in red" {
+  var twin = Twin()
+  press(edit twin)
+  pass_until(edit twin, is_aimed_at_water)
+  mark = forecast(twin.game)?.mark else panic("she isn't aiming")
+  color = color_at(twin, mark + vec(7, 0))
+  expect color.r > 220 and color.g < 110
 }

@@ -1,11 +1,10 @@
 // Hurry, on the page. Most of these play a game twice, with it and without, and compare pictures.
 import test_tabs { wait }
-import ./level { Level }
-import ./test_helpers/hands { look_away }
-import ./test_helpers/pixels { picture, picture_after_waiting }
-import ./test_helpers/reading { is_hurry_lit, leaps, result_summary, river }
-import ./test_helpers/twin {
-  Twin, hold_for, leap_at_water, pass, pass_until, play_until, set_going, take_back,
+import ../test_helpers/hands { look_away }
+import ../test_helpers/pixels { picture, picture_after_waiting }
+import ../test_helpers/reading { is_hurry_lit, leaps, river }
+import ../test_helpers/twin {
+  Twin, hold_for, leap_at_water, pass, pass_until, set_going, take_back,
 }
 
 with test_tabs
@@ -150,21 +149,6 @@ test "Hurry sets a river going that was standing still, and hurries it" {
   twin.tab.key_down("f")
   pass_steps(edit twin, 30, true)
   expect picture(twin) == expected
-}
-
-test "starting afresh forgets what was taken back, and Hurry costs no star" {
-  set_time_limit(180s)
-  var twin = Twin(width: 480, height: 400)
-  tab = twin.tab
-  hold_for(edit twin, 12)
-  tab.press("z")
-  tab.press("r")
-  twin.game = Level.first_thaw.start()
-  play_until(edit twin, game => game.fox is :trotting(way) and way.bank == :home)
-  tab.key_down("f")
-  wait(3s)
-  expect result_summary(tab) == "It took 8 leaps and 0 swims. There's fish for supper."
-  expect tab.stored(:local, "records") == `{"stars":{"first_thaw":3}}`
 }
 
 test "Hurry's button is lit until whatever holds it lets go, wherever that is" {

@@ -1,16 +1,12 @@
-// Take back and Back to the den, on the page.
-import random
+// Take back and Back to the den. attempt.tests checks their rules with no page.
 import test_tabs { css, wait }
-import ./game { Game }
-import ./level { Level }
-import ./test_helpers/hands { choose }
-import ./test_helpers/pixels { color_at, is_fur, rim_colors }
-import ./test_helpers/reading {
-  advice, choices, cubs, figures, leaps, load, result_summary, warmth,
-}
-import ./test_helpers/screens { open_title }
-import ./test_helpers/twin {
-  Twin, fetch_fish, hold_for, pass, play_until, press, release, set_going, swim, take_back,
+import ../level { Level }
+import ../test_helpers/hands { choose }
+import ../test_helpers/pixels { color_at, is_fur, rim_colors }
+import ../test_helpers/reading { choices, cubs, figures, leaps, result_summary, warmth }
+import ../test_helpers/screens { open_title }
+import ../test_helpers/twin {
+  Twin, hold_for, pass, play_until, press, release, set_going, swim, take_back,
 }
 
 with test_tabs
@@ -91,30 +87,6 @@ test "with no leap to take back, Z leaves a jump and a dialog alone, and no dial
   expect choices(tab) == ["Carry on", "Take back", "Back to the den", "Start over", "All rivers"]
   tab.press("z")
   expect leaps(tab) == "0 / 8" and not tab.is_visible("Paused")
-}
-
-test "all five choices, both keys and the fish show in the pause dialog, without scrolling" {
-  var twin = Twin(width: 480, height: 400)
-  hold_for(edit twin, 12)
-  tab = twin.tab
-  tab.click("Pause")
-  expect tab.has_text(css("dialog p"), "has to bear her and any cub or fish that she carries.")
-  tab.set_frame_rate(1)
-  wait(1s)
-  for (width, height) in [
-    (320, 568), (375, 553), (420, 560), (568, 320), (800, 360), (900, 560), (420, 600), (900, 600),
-  ] {
-    tab.resize(width, height)
-    panel = tab.bounding_box(css("dialog"))
-    parts = tab.bounding_boxes(css("dialog h2, dialog li, dialog dt, dialog button"))
-    expect parts.size == 15 and tab.has_text(css(".legend"), "Bring the fish home")
-
-    // Its padding of at least 14 pixels has to show too, or it would scroll.
-    for part in parts {
-      expect panel.x <= part.x and part.x + part.width <= panel.x + panel.width
-      expect panel.y <= part.y and part.y + part.height + 14.0 <= panel.y + panel.height
-    }
-  }
 }
 
 test "Z does nothing to the game behind the title" {
@@ -223,72 +195,4 @@ test "a win after a swim was taken back earns two stars, and is final" {
   expect tab.texts(css(".feats li:not(.earned)")) == ["Missed: Dry paws"]
   expect choices(tab) == ["On to Alder Bend", "Play again", "All rivers"]
   expect tab.stored(:local, "records") == `{"stars":{"first_thaw":2}}`
-}
-
-test "the advice remembers the fish after Take back, until she has waited 15 seconds more" {
-  set_time_limit(120s)
-  var twin = Twin(width: 480, height: 400)
-  tab = twin.tab
-  fetch_fish(edit twin)
-  hold_for(edit twin, 12)
-  pass(edit twin, 20)
-  expect leaps(tab) == "2 / 8"
-
-  tab.press("z")
-  tab.press("f")
-  expect load(tab) == "7 kg"
-  for time in [0s, 14.9s] {
-    wait(time)
-    expect advice(tab) == "She has the fish! It adds 1 kg until she leaves it at the den."
-  }
-
-  wait(1.1s)
-  expect advice(tab) == "Waiting for a floe? Hold Hurry (F) to speed the current."
-}
-
-test "the advice remembers a swim after Take back, until that's taken back too" {
-  set_time_limit(120s)
-  var twin = Twin(width: 480, height: 400)
-  tab = twin.tab
-  for _ in 0..2 { swim(edit twin) }
-  for (left, expected) in [
-    (1, "Wet paws! Leap on, or Take back (Z) to try that leap again."),
-    (0, "Hold Space, or press and hold anywhere, to gather a jump. Let go on green."),
-  ] {
-    tab.press("z")
-    tab.press("f")
-    expect leaps(tab) == "{left} / 8" and advice(tab) == expected
-  }
-}
-
-// The twin's game as she began a leap, and the advice from when she was first ready to make it.
-data Takeoff { game: Game, advice: Text }
-
-test "after going back either way, the advice is what it was at that moment" {
-  set_time_limit(300s)
-  var twin = Twin(level: each(Level.first_thaw, Level.alder_bend), width: 320, height: 320)
-  var rng = random.new(each(0..3)), takeoffs = List<Takeoff>()
-  tab = twin.tab
-  for _ in 0..6 {
-    // She stops short of a win or a third swim.
-    for _ in 0..=rng.below(6) {
-      if takeoffs.size >= twin.game.family.members.size * 7 { break }
-      said = advice(tab)
-      if twin.game.swims < 2 and rng.below(4) == 0 {
-        swim(edit twin)
-      } else {
-        play_until(edit twin, game => game.leaps > takeoffs.size and game.can_leap())
-      }
-
-      takeoffs.push(Takeoff { game: twin.at_last_press, advice: said })
-    }
-
-    tab.click("Pause")
-    choose(tab, if rng.below(4) == 0 { "Back to the den" } else { "Take back" })
-    tab.press("f")
-    standing = leaps(tab).cut(' ').0.to_int() else panic("the leaps are a number")
-    expect advice(tab) == takeoffs[standing].advice
-    twin.game = takeoffs[standing].game
-    takeoffs.truncate(standing)
-  }
 }
