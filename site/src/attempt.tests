@@ -1,8 +1,9 @@
 import ./floe { slab }
 import ./fracture { to_point }
+import ./game { aim_at, capacities, game_with }
 import ./ice { Footing, Ice }
 import ./level { Level }
-import ./plane { vec }
+import ./plane { Vec, vec }
 import ./river { River }
 
 test "a leap that's taken back leaves the river still, and the same hold makes the same pieces" {
@@ -66,6 +67,30 @@ test "a win can't be taken back, though its last leap can until the cub is home"
   won = copy attempt
   attempt.go_back(each(Stretch.all))
   expect attempt == won and not attempt.can_go_back()
+}
+
+// She leaps there, and goes on until she's riding or at rest.
+fn cross_to(edit attempt: Attempt, target: Vec) {
+  attempt.gather()
+  aim_at(edit attempt.game, target)
+  attempt.release()
+  while attempt.game.fox is not :riding(_) | :watching(_) { pass(edit attempt, 1) }
+}
+
+test "a game that's lost for want of ice can be taken back, as far as the whole floe" {
+  var attempt = Attempt(game_with([slab(70, 70, vec(0, 0))]))
+  cross_to(edit attempt, vec(0, 0))
+  expect capacities(attempt.game) == [6, 5]
+  cross_to(edit attempt, vec(190, 0))
+  expect attempt.game.family.carried() == :rowan and attempt.game.ending() == :too_little_ice
+
+  attempt.go_back(:leap)
+  expect attempt.game.fox is :riding(perch) and perch.footing.floe == 0
+  expect attempt.game.leaps == 1 and attempt.game.load() == 6 and attempt.game.ending() is none
+
+  attempt.go_back(:trip)
+  expect attempt.game.leaps == 0 and capacities(attempt.game) == [12]
+  expect attempt.leaps_taken_back == 2
 }
 
 type Input = press | release | call_off | frame

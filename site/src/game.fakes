@@ -70,7 +70,7 @@ pub fn pass_seconds(edit game: Game, seconds: F64) {
 }
 
 // Faces the target and gathers a jump that reaches it, without any time passing.
-fn aim_at(edit game: Game, target: Vec) {
+pub fn aim_at(edit game: Game, target: Vec) {
   way = target - game.place()
   turn = turn_between(game.facing(), angle_of(way))
   match copy game.fox {

@@ -4,10 +4,22 @@ import test_tabs { wait }
 import ../game { Game }
 import ../level { Level }
 import ../test_helpers/hands { choose }
-import ../test_helpers/reading { advice, leaps, load }
+import ../test_helpers/reading { advice, cubs, leaps, load }
 import ../test_helpers/twin { Twin, fetch_fish, hold_for, pass, play_until, swim }
 
 with test_tabs
+
+test "the advice sends her to the far bank after her third leap, and then back for the next cub" {
+  set_time_limit(180s)
+  var twin = Twin(level: :alder_bend, width: 480, height: 400)
+  tab = twin.tab
+  play_until(edit twin, game => game.leaps == 3)
+  expect advice(tab) == "Reach the far bank. She fetches the cub that she lands nearest to."
+
+  play_until(edit twin, game => game.family.home_count() == 1)
+  expect leaps(tab) == "8 / 17" and cubs(tab) == ["Sorrel is waiting", "Rowan is home"]
+  expect advice(tab) == "Back for the next cub. Small floes will do on the way out."
+}
 
 test "the advice remembers the fish after Take back, until she has waited 15 seconds more" {
   set_time_limit(120s)

@@ -151,6 +151,16 @@ test "a mouse that's pressed on Pause or Mute, and let go over Take back, presse
   expect leaps(tab) == "0 / 8"
 }
 
+test "a right click presses no button" {
+  var twin = Twin(width: 480, height: 400)
+  tab = twin.tab
+  swim(edit twin)
+  for button in ["Take back", "Mute", "Pause"] {
+    tab.right_click(button)
+    expect leaps(tab) == "1 / 8" and tab.is_visible("Mute") and open_dialog(tab) is none
+  }
+}
+
 test "a press that Take back was grayed for takes nothing back" {
   var twin = on_a_phone()
   tab = twin.tab
@@ -215,6 +225,18 @@ test "a finger that's still on Hurry doesn't stop a tap on the result's Take bac
   wait(1.3s)
   tap_with_another(tab, css("dialog button", text: "Take back"))
   expect open_dialog(tab) is none and leaps(tab) == "2 / 8"
+}
+
+test "once a dialog has opened, a finger that was on Mute still mutes, and Take back's does nothing" {
+  var twin = on_a_phone()
+  tab = twin.tab
+  swim(edit twin)
+  tab.finger_down("Mute", 20, 20)
+  tab.finger_down("Take back", 20, 20, finger: 2)
+  tab.press("escape")
+  for finger in [1, 2] { tab.finger_up(finger: finger) }
+  expect open_dialog(tab) == "Paused" and leaps(tab) == "1 / 8"
+  expect tab.stored(:local, "is_muted") == "true"
 }
 
 test "a press that began before a dialog opened does nothing in it, and doesn't move its focus" {

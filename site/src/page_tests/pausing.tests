@@ -1,7 +1,7 @@
 // The pause dialog: what it stops, what it lists, and how a finger closes and scrolls it.
 import test_tabs { css, wait }
 import ../plane { vec }
-import ../test_helpers/hands { crowd, middles, slide, touch }
+import ../test_helpers/hands { crowd, let_go, middles, put_down, slide, touch }
 import ../test_helpers/pixels { color_at, is_fur }
 import ../test_helpers/reading { leaps, open_dialog, river }
 import ../test_helpers/screens { on_a_phone }
@@ -27,6 +27,15 @@ test "the pause dialog lists the keys for Take back and Hurry" {
   tab.click("Pause")
   expect tab.texts(css(".keys dt"))[..2] == ["Take back", "Hurry (hold)"]
   expect tab.texts(css(".keys dd"))[..2] == ["Z", "F"]
+}
+
+test "a click outside closes the pause dialog" {
+  tab = on_a_phone().tab
+  tab.click("Pause")
+  put_down(tab, :mouse, vec(111, 80))
+  expect open_dialog(tab) == "Paused"
+  let_go(tab, :mouse)
+  expect open_dialog(tab) is none
 }
 
 test "a tap outside closes the pause dialog, and fingers that were left on it don't stop a jump" {

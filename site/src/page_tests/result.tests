@@ -1,11 +1,13 @@
 // The result of a win or a loss: its choices, and what the keys do there.
 import random
 import test_tabs { css, wait }
+import ../plane { vec }
+import ../test_helpers/hands { let_go, put_down }
 import ../test_helpers/reading {
-  figures, focused_choice, highlighted_choice, leaps, open_dialog, outcome, warmth,
+  advice, choices, figures, focused_choice, highlighted_choice, leaps, open_dialog, outcome, warmth,
 }
 import ../test_helpers/screens { Screen, on_a_phone, showing }
-import ../test_helpers/twin { Twin, leap_at_water, pass_until, swim }
+import ../test_helpers/twin { Twin, leap_at_water, pass_until, play_until, swim }
 
 with test_tabs
 
@@ -50,6 +52,19 @@ test "on a loss, Escape leaves the result open, and Space or Enter takes back on
   expect leaps(tab) == "2 / 8"
 }
 
+test "on a loss, Tab moves the focus along the choices, and Space then presses that one" {
+  set_time_limit(120s)
+  tab = showing(:lost).tab
+  for choice in ["Back to the den", "Try again"] {
+    tab.press("tab")
+    expect focused_choice(tab) == choice
+  }
+
+  tab.press("space")
+  expect open_dialog(tab) is none and leaps(tab) == "0 / 8" and warmth(tab) == "3 of 3"
+  expect advice(tab) == "Hold Space, or press and hold anywhere, to gather a jump. Let go on green."
+}
+
 test "no run of Space and Escape discards a lost game" {
   set_time_limit(300s)
   var rng = random.new(each(0..12)), held = Set<Text>()
@@ -89,4 +104,29 @@ test "R still starts a lost game over, and Escape still leaves a win" {
   tab = showing(screen).tab
   tab.press(key)
   expect outcome(tab) == expected
+}
+
+test "after a win on the last river, Play again is highlighted, and Space starts it over" {
+  set_time_limit(300s)
+  var twin = Twin(level: :last_ice, width: 320, height: 320)
+  tab = twin.tab
+  play_until(edit twin, game => game.ending() is not none, deadline: 300.0)
+  wait(1.3s)
+  expect open_dialog(tab) == "Safe in the den" and leaps(tab) == "48 / 50"
+  expect choices(tab) == ["Play again", "All rivers"]
+  expect highlighted_choice(tab) == "Play again" and focused_choice(tab) == "Play again"
+
+  tab.press("space")
+  expect open_dialog(tab) is none and tab.texts(css("h1")) == ["6 Last Ice"]
+  expect leaps(tab) == "0 / 50"
+}
+
+test "a click outside the result leaves it open, after a loss or a win" {
+  set_time_limit(120s)
+  (screen, heading, count) =
+    each((Screen.lost, "Too cold to go on", 3), (Screen.won, "Safe in the den", 8))
+  tab = showing(screen).tab
+  put_down(tab, :mouse, vec(111, 80))
+  let_go(tab, :mouse)
+  expect open_dialog(tab) == heading and leaps(tab) == "{count} / 8"
 }

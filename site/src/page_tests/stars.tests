@@ -1,7 +1,7 @@
 // The stars that a game on the page earns, and how they're saved.
 import test_tabs { css, open_blank_tab, wait }
 import ../level { Level }
-import ../test_helpers/reading { figures, leaps, result_summary, stars }
+import ../test_helpers/reading { figures, leaps, open_dialog, result_summary, stars }
 import ../test_helpers/screens { open_title }
 import ../test_helpers/twin { Twin, hold_for, leap_at_water, pass, play_until }
 
@@ -45,6 +45,21 @@ test "a win with a swim saves two stars, for the river that was played" {
   expect twin.tab.texts(css(".feats li:not(.earned)")) == ["Missed: Dry paws"]
   twin.tab.reload()
   expect (stars(twin.tab, 1), stars(twin.tab, 2)) == ("0 of 3 stars", "2 of 3 stars")
+}
+
+test "R just after a win keeps its stars, and the result never opens" {
+  set_time_limit(180s)
+  var twin = Twin(width: 480, height: 400)
+  tab = twin.tab
+  play_until(edit twin, game => game.ending() is not none)
+  wait(500ms)
+  expect open_dialog(tab) is none and leaps(tab) == "8 / 8"
+  tab.press("r")
+  wait(2s)
+  expect open_dialog(tab) is none and leaps(tab) == "0 / 8"
+
+  tab.reload()
+  expect stars(tab, 1) == "3 of 3 stars"
 }
 
 test "starting afresh forgets what was taken back, and Hurry costs no star" {

@@ -1,6 +1,6 @@
 // These read the canvas back, and compare it with what the rules say is at each place.
 import math { tau }
-import test_tabs { TestColor }
+import test_tabs { TestColor, wait }
 import ./foxes { waiting_place }
 import ./labels { Label, capacity_labels }
 import ./land { den_place }
@@ -12,11 +12,11 @@ import ../outline { Outline }
 import ../plane { Vec, direction, distance, distance_to_segment }
 import ../river { Bank, half_length }
 import ../test_helpers/pixels {
-  Display, camera_of, color_at, is_amber, is_cub_fur, is_dark, is_fur, is_green, is_ink, is_pale,
-  is_pale_blue, is_red, is_white, open_river,
+  Display, camera_of, color_at, colors_around, is_amber, is_cub_fur, is_dark, is_fur, is_green,
+  is_ink, is_pale, is_pale_blue, is_pale_ink, is_red, is_white, open_river,
 }
-import ../test_helpers/reading { load }
-import ../test_helpers/twin { Twin, pass, pass_until, play_until, press, release }
+import ../test_helpers/reading { leaps, load }
+import ../test_helpers/twin { Twin, pass, pass_until, play_until, press, release, take_back }
 
 with test_tabs
 
@@ -264,11 +264,15 @@ test "her dots leave a gap for a floe's number" {
   for place in lit_dots_on_numbers(twin.game) { expect not is_amber(color_at(twin, place)) }
 }
 
-// A patch of this floe that's clear of its number.
-fn color_of_floe(twin: Twin, capacity: Int) -> TestColor {
+fn middle_of_floe(twin: Twin, capacity: Int) -> Vec {
   floe = twin.game.ice.floes.first_where(it => it.capacity() == capacity)
     else panic("there's no such floe")
-  color_at(twin, floe.motion.position + vec(0, 12))
+  floe.motion.position
+}
+
+// A patch of this floe that's clear of its number.
+fn color_of_floe(twin: Twin, capacity: Int) -> TestColor {
+  color_at(twin, middle_of_floe(twin, capacity) + vec(0, 12))
 }
 
 test "ice is white, blue or dark by what it bears, and is judged afresh when she picks up a cub" {
@@ -282,6 +286,24 @@ test "ice is white, blue or dark by what it bears, and is judged afresh when she
   expect load(twin.tab) == "8 kg"
   expect is_white(color_of_floe(twin, 16)) and is_pale_blue(color_of_floe(twin, 13))
   expect is_pale_blue(color_of_floe(twin, 8)) and is_dark(color_of_floe(twin, 7))
+}
+
+test "the ice and its numbers are judged afresh when she picks up the fish, and after Take back" {
+  set_time_limit(180s)
+  var twin = open_river(:clover_pool, :desktop)
+  pass(edit twin, 20)
+  play_until(edit twin, game => game.fish == :carried)
+  expect leaps(twin.tab) == "3 / 41" and load(twin.tab) == "7 kg"
+  expect is_white(color_of_floe(twin, 14)) and is_pale_blue(color_of_floe(twin, 13))
+  expect is_pale_blue(color_of_floe(twin, 7)) and is_dark(color_of_floe(twin, 6))
+  expect colors_around(twin, middle_of_floe(twin, 6), 5).any(is_pale_ink)
+
+  take_back(edit twin)
+  wait(50ms)
+  expect load(twin.tab) == "6 kg"
+  expect is_white(color_of_floe(twin, 13)) and is_pale_blue(color_of_floe(twin, 6))
+  on_blue = colors_around(twin, middle_of_floe(twin, 6), 5)
+  expect on_blue.any(is_ink) and not on_blue.any(is_pale_ink)
 }
 
 test "a leap that would get her wet is marked in red" {

@@ -94,3 +94,8 @@ pub fn is_pink(color: TestColor) -> Bool { color.r > 235 and color.g < 140 and 1
 
 // The number on a white or a blue floe.
 pub fn is_ink(color: TestColor) -> Bool { color.r < 110 and color.g < 150 and 120 < color.b < 180 }
+
+// The number on a dark floe.
+pub fn is_pale_ink(color: TestColor) -> Bool {
+  200 < color.r < 225 and 225 < color.g < 245 and color.b > 240
+}

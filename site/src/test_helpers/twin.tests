@@ -59,11 +59,12 @@ pub fn hold_for(edit twin: Twin, frames: Int) {
   release(edit twin)
 }
 
-// Lets the autopilot play, by pressing Space on the page, until the condition is met.
-pub fn play_until(edit twin: Twin, is_done: fn(Game) -> Bool) {
+// Lets the autopilot play, by pressing Space on the page, until the condition is met. That has to
+// be before the game's time reaches the deadline.
+pub fn play_until(edit twin: Twin, is_done: fn(Game) -> Bool, deadline: F64 = 120.0) {
   var pilot = Autopilot(), frames_owed = 0
   while not is_done(twin.game) {
-    expect twin.game.time < 120.0
+    expect twin.game.time < deadline
     move = pilot.choose(twin.game, 0.05)
     if move != :wait { wait(50ms * replace(edit frames_owed, 0)) }
     if move is :press | :tap { press(edit twin) }
