@@ -5,6 +5,7 @@ import ./dock { Dock }
 import ./keys
 import ./paint/light { light_of }
 import ./paint/scene { Painter, Setting }
+import ./pointer
 import ./scoreboard { Scoreboard }
 import ./session
 import ./title { Title }
@@ -27,10 +28,7 @@ view Page() {
     class="dark"
     on.keydown={keys.key_down(event)}
     on.keyup={keys.key_up(event)}
-    // Otherwise the browser would click, and focus, whatever is under a finger when it lifts. It
-    // would also take a finger that slides for a scroll, and report no others until that one had
-    // lifted.
-    on.touchstart={if session.phase != :title { event.prevent_default() }}
+    on.touchstart={if session.phase != :title { pointer.keep_from_browser(event) }}
   >
     <River/>
     if session.phase == :title {
@@ -47,15 +45,19 @@ view Page() {
 }
 
 view River() {
+  live presses = pointer.presses(
+    on.down: session.press(:pointer(value)),
+    on.up: session.release(:pointer(value.id)),
+    on.cancel: session.cancel(:pointer(value)),
+  )
+
   <canvas
     role="img"
     aria-label="The river"
-    on.mount={await animate(element)}
-    on.pointerdown={if event.button == 0 { session.press(:pointer(event.id)) }}
-    // Listening for moves keeps the pointer with the canvas, even if it's let go outside.
-    on.pointermove={}
-    on.pointerup={session.release(:pointer(event.id))}
-    on.pointercancel={session.cancel(:pointer(event.id))}
+    on.mount={
+      @presses.follow(element)
+      await animate(element)
+    }
     on.contextmenu.prevent={}
   ></canvas>
 }

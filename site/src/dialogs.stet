@@ -8,24 +8,12 @@ import ./button { Button }
 import ./fish { fish_kilos }
 import ./game { Ending, Game }
 import ./keys
-import ./presses { Presses, is_inside }
+import ./pointer
 import ./records { Feat, has_achieved }
 import ./session
 
 pub view PauseDialog() {
-  // The dialog closes itself for a click outside, but a tap makes no click.
-  var outside = Presses()
-
-  <dialog.Dialog
-    class="panel"
-    aria-label="Paused"
-    on.close={session.resume()}
-    on.pointerdown={if not is_inside(event) and event.target_is_self { @outside.begin(event) }}
-    on.pointerup={if @outside.is_tap(event) { session.resume() }}
-    on.lostpointercapture={@outside.end(event)}
-    on.keydown={keys.key_down(event)}
-    on.mount={let_fingers_scroll(element)}
-  >
+  <Panel aria-label="Paused" on.close={session.resume()}>
     <h2>"Paused"</h2>
     <p>
       "A floe’s number is the kilograms that it bears. After the crack, her piece has to bear her and any cub or fish that she carries."
@@ -43,20 +31,19 @@ pub view PauseDialog() {
       <Button on.press={session.play(session.level)}>"Start over"</Button>
       <Button on.press={session.show_title()}>"All rivers"</Button>
     </div>
-  </dialog.Dialog>
+  </Panel>
 }
 
 pub view EndDialog(ending: Ending) {
   live is_won = ending == :all_home
   live next = if @is_won { session.level.next() } else { none }
 
-  <dialog.AlertDialog
-    class="panel"
+  <Panel
+    role="alertdialog"
     aria-label="Result"
-    // A lost game can still be taken back, so Escape mustn't throw it away.
-    on.close={if @is_won { session.show_title() }}
-    on.keydown={keys.key_down(event)}
-    on.mount={let_fingers_scroll(element)}
+    // Unlike on.close, this hears Escape alone. A lost game can still be taken back, so it stays
+    // open.
+    on.cancel={if @is_won { session.show_title() }}
   >
     <h2>{headline(ending)}</h2>
     <p id="summary">{summary(ending, session.attempt)}</p>
@@ -81,14 +68,26 @@ pub view EndDialog(ending: Ending) {
       </Button>
       <Button on.press={session.show_title()}>"All rivers"</Button>
     </div>
-  </dialog.AlertDialog>
+  </Panel>
 }
 
-// The page keeps touches from the browser, so a dialog that's too tall has to scroll itself.
-fn let_fingers_scroll(panel: HTMLElement) {
-  panel.on_pointermove(event => {
-    if event.pointer_type != "mouse" and event.buttons != 0 { panel.scroll_top -= event.movement_y }
-  })
+// Escape sends `on.close`, and so does a click or a tap outside.
+view Panel(on.close, children: view(), ...dialog) {
+  live outside = pointer.presses(on.up: if value.is_tap { on.close() })
+
+  <dialog.Dialog
+    ...
+    class="panel"
+    on.close={on.close()}
+    // A keydown never leaves a dialog, so the page wouldn't hear it.
+    on.keydown={keys.key_down(event)}
+    on.mount={
+      @outside.follow(element, area: :backdrop)
+      pointer.let_fingers_scroll(element)
+    }
+  >
+    children()
+  </dialog.Dialog>
 }
 
 view WaysBack(is_suggested: Bool = false) {

@@ -1,6 +1,8 @@
 // The foot of the screen: the advice, with a button under each thumb.
+import browser
 import icons { Icon }
 import ./button { Button }
+import ./pointer
 import ./session
 
 pub view Dock() {
@@ -24,15 +26,17 @@ view TakeBackButton() {
 }
 
 view HurryButton() {
+  live presses = pointer.presses(
+    on.down: session.press_hurry(:pointer(value)),
+    on.up: session.release_hurry(:pointer(value.id)),
+    on.cancel: session.release_hurry(:pointer(value)),
+  )
+
   <button
     class="plain"
     aria-keyshortcuts="f"
     aria-pressed={session.is_hurry_held}
-    on.pointerdown={if event.button == 0 { session.press_hurry(:pointer(event.id)) }}
-    // Listening for moves keeps the pointer with the button, even if it's let go outside.
-    on.pointermove={}
-    on.pointerup={session.release_hurry(:pointer(event.id))}
-    on.pointercancel={session.release_hurry(:pointer(event.id))}
+    on.mount={@presses.follow(element)}
     on.keydown.enter={if not event.repeat { session.press_hurry(:key(event.code)) }}
   >
     <Icon name={icons.fast_forward}/>"Hurry"

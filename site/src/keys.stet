@@ -15,7 +15,6 @@ pub const commands: List<Command<Shortcut>> = [
 
 var listener = shortcuts.Listener()
 
-// A keydown never leaves a dialog, so the dialogs call this too.
 pub fn key_down(event: KeyEvent) {
   if event.repeat {
     // A key may still be held as the screen changes. It mustn't press a button or close a dialog.
