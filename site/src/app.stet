@@ -1,5 +1,7 @@
 // Every Landing Cracks It: a fox fetches her cubs across a river as the ice breaks up.
 import browser
+import ./clock
+import ./controls
 import ./dialogs { EndDialog, PauseDialog }
 import ./dock { Dock }
 import ./keys
@@ -8,6 +10,7 @@ import ./paint/scene { Painter, Setting }
 import ./pointer
 import ./scoreboard { Scoreboard }
 import ./session
+import ./stage
 import ./title { Title }
 
 fn animate(canvas: HTMLCanvasElement) {
@@ -15,11 +18,11 @@ fn animate(canvas: HTMLCanvasElement) {
   var last_frame = await Window.next_frame()
   loop {
     now = await Window.next_frame()
-    session.tick((now - last_frame) / 1000.0)
+    clock.tick((now - last_frame) / 1000.0)
     last_frame = now
     has_scoreboard = session.phase != :title
-    painter.prepare(Setting(canvas, session.game.river, light_of(session.level), has_scoreboard))
-    painter.paint(session.game, session.drawn_facing, session.flourishes)
+    painter.prepare(Setting(canvas, stage.game.river, light_of(session.level), has_scoreboard))
+    painter.paint(stage.game, stage.drawn_facing, stage.flourishes)
   }
 }
 
@@ -38,7 +41,7 @@ view Page() {
       <Dock/>
     }
     if session.phase == :paused { <PauseDialog/> }
-    if session.phase == :finished and session.ending is some(ending) {
+    if session.phase == :finished and stage.ending is some(ending) {
       <EndDialog ending={ending}/>
     }
   </main>
@@ -46,9 +49,9 @@ view Page() {
 
 view River() {
   live presses = pointer.presses(
-    on.down: session.press(:pointer(value)),
-    on.up: session.release(:pointer(value.id)),
-    on.cancel: session.cancel(:pointer(value)),
+    on.down: controls.press(:jump(:pointer(value))),
+    on.up: controls.release(:pointer(value.id)),
+    on.cancel: controls.cancel(:pointer(value)),
   )
 
   <canvas

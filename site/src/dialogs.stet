@@ -11,6 +11,7 @@ import ./keys
 import ./pointer
 import ./records { Feat, has_achieved }
 import ./session
+import ./stage
 
 pub view PauseDialog() {
   <Panel aria-label="Paused" on.close={session.resume()}>
@@ -46,7 +47,7 @@ pub view EndDialog(ending: Ending) {
     on.cancel={if @is_won { session.show_title() }}
   >
     <h2>{headline(ending)}</h2>
-    <p id="summary">{summary(ending, session.attempt)}</p>
+    <p id="summary">{summary(ending, stage.attempt)}</p>
     if @is_won {
       <ul class="feats">
         for feat in Feat.all { <FeatRow feat={feat}/> }
@@ -124,7 +125,7 @@ fn outcome_of(ending: Ending, game: Game) -> Text {
 }
 
 view FeatRow(feat: Feat) {
-  live is_earned = has_achieved(session.attempt, session.level, feat)
+  live is_earned = has_achieved(stage.attempt, session.level, feat)
 
   <li class.earned={@is_earned}>
     <Icon name={icons.star}/>

@@ -2,13 +2,15 @@
 import browser
 import icons { Icon }
 import ./button { Button }
+import ./controls
 import ./pointer
 import ./session
+import ./stage
 
 pub view Dock() {
   <footer class="dock" on.contextmenu.prevent={}>
     <TakeBackButton/>
-    <p class="advice" role="status">{session.advice}</p>
+    <p class="advice" role="status">{stage.advice}</p>
     <HurryButton/>
   </footer>
 }
@@ -18,8 +20,7 @@ view TakeBackButton() {
     class="plain"
     aria-keyshortcuts="z"
     disabled={not session.can_go_back}
-    // A dialog may have opened over it since the press began.
-    on.press={if session.phase == :playing { session.go_back(:leap) }}
+    on.press={controls.press(:take_back)}
   >
     <Icon name={icons.undo_2}/>"Take back"
   </Button>
@@ -27,17 +28,17 @@ view TakeBackButton() {
 
 view HurryButton() {
   live presses = pointer.presses(
-    on.down: session.press_hurry(:pointer(value)),
-    on.up: session.release_hurry(:pointer(value.id)),
-    on.cancel: session.release_hurry(:pointer(value)),
+    on.down: controls.press(:hurry(:pointer(value))),
+    on.up: controls.release(:pointer(value.id)),
+    on.cancel: controls.cancel(:pointer(value)),
   )
 
   <button
     class="plain"
     aria-keyshortcuts="f"
-    aria-pressed={session.is_hurry_held}
+    aria-pressed={controls.is_hurry_held}
     on.mount={@presses.follow(element)}
-    on.keydown.enter={if not event.repeat { session.press_hurry(:key(event.code)) }}
+    on.keydown.enter={if not event.repeat { controls.press(:hurry(:key(event.code))) }}
   >
     <Icon name={icons.fast_forward}/>"Hurry"
   </button>

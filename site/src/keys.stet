@@ -1,5 +1,6 @@
 // The keyboard: Space to jump, and a few shortcuts.
 import widgets/shortcuts { Command }
+import ./controls
 import ./session
 import ./sound
 
@@ -21,11 +22,11 @@ pub fn key_down(event: KeyEvent) {
     if event.code == "Space" or event.key is "Enter" | "Escape" { event.prevent_default() }
   } else if event.code == "Space" {
     if session.phase == :playing { event.prevent_default() }
-    session.press(:space)
+    controls.press(:jump(:key(event.code)))
   } else if @listener.press(event, available()) is some(shortcut) {
     match shortcut {
       :take_back => session.go_back(:leap)
-      :hurry => session.press_hurry(:key(event.code))
+      :hurry => controls.press(:hurry(:key(event.code)))
       :pause => session.pause()
       :start_over => session.play(session.level)
       :mute => sound.toggle_mute()
@@ -34,12 +35,9 @@ pub fn key_down(event: KeyEvent) {
 }
 
 pub fn key_up(event: KeyEvent) {
-  session.release_hurry(:key(event.code))
-
   // During play, Space is always the jump, even if one of the scoreboard's buttons has the focus.
-  if event.code != "Space" or session.phase != :playing { return }
-  event.prevent_default()
-  session.release(:space)
+  if event.code == "Space" and session.phase == :playing { event.prevent_default() }
+  controls.release(:key(event.code))
 }
 
 // While a dialog is open, Escape is left for closing it.

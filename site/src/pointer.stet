@@ -8,8 +8,7 @@
 // So outside the title, `Page` calls `keep_from_browser` for each touch, and the page does those
 // jobs itself:
 // - Whatever can be pressed follows its own `presses`, in place of hearing clicks. That's the
-//   river, Hurry, the pause dialog's backdrop and each `Button`, which is what any new button has
-//   to be.
+//   river, Hurry, a dialog's backdrop and each `Button`. A new button has to be a `Button` too.
 // - A dialog that's too tall is scrolled by `let_fingers_scroll`.
 //
 // The title scrolls as any page does, so it leaves touches to the browser, and has plain buttons.

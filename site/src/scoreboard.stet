@@ -1,17 +1,18 @@
 // The figures along the top of the screen.
 import icons { Icon }
 import ./button { Button }
-import ./sound
 import ./family { Member, Whereabouts }
 import ./game { max_swims }
 import ./session
+import ./sound
+import ./stage
 
 pub view Scoreboard() {
   // The game changes at every frame, but these seldom do.
-  live members = session.game.family.members
-  live load = session.game.load()
-  live leaps = session.game.leaps
-  live warmth = max_swims - session.game.swims
+  live members = stage.game.family.members
+  live load = stage.game.load()
+  live leaps = stage.game.leaps
+  live warmth = max_swims - stage.game.swims
 
   <header class="scoreboard">
     <h1><small>"{session.level.number()}"</small> " {session.level.title}"</h1>

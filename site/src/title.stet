@@ -1,11 +1,12 @@
 // The first screen: what the game is, and a river to choose.
 import icons { Icon }
 import ./level { Level, litter }
+import ./progress
 import ./records { Stars }
 import ./session
 
 pub view Title() {
-  live suggested = session.progress.suggested_level()
+  live suggested = progress.records.suggested_level()
 
   <section class="title">
     <h1>"Every Landing " <em>"Cracks It"</em></h1>
@@ -29,7 +30,7 @@ view LevelButton(level: Level) {
   <button class="plain river" id="river-{level.number()}" on.click={session.play(level)}>
     <b>{level.title}</b>
     <small>{litter(level).size.with_noun("cub", "cubs")}</small>
-    <StarRow earned={session.progress.best(level)}/>
+    <StarRow earned={progress.records.best(level)}/>
   </button>
 }
 
