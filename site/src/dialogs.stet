@@ -3,11 +3,12 @@ import browser
 import icons { Icon }
 import widgets/dialog
 import widgets/shortcuts
-import ./attempt { Attempt }
+import ./attempt { Attempt, Stretch }
 import ./button { Button }
 import ./fish { fish_kilos }
 import ./game { Ending, Game }
 import ./keys
+import ./level { Level }
 import ./pointer
 import ./records { Feat, has_achieved }
 import ./session
@@ -26,24 +27,17 @@ pub view PauseDialog() {
       <li><Icon name={icons.fish}/>"Bring the fish home, if you like. It’s {fish_kilos} kg."</li>
     </ul>
     <shortcuts.Sheet class="keys" commands={keys.commands}/>
-    <div class="choices">
-      <Button class="primary" autofocus on.press={session.resume()}>"Carry on"</Button>
-      <WaysBack/>
-      <Button on.press={session.play(session.level)}>"Start over"</Button>
-      <Button on.press={session.show_title()}>"All rivers"</Button>
-    </div>
+    <Choices choices={pause_choices()}/>
   </Panel>
 }
 
 pub view EndDialog(ending: Ending) {
   live is_won = ending == :all_home
-  live next = if @is_won { session.level.next() } else { none }
 
   <Panel
     role="alertdialog"
     aria-label="Result"
-    // Unlike on.close, this hears Escape alone. A lost game can still be taken back, so it stays
-    // open.
+    // Unlike on.close, this hears Escape alone. It mustn't discard a loss, which can be taken back.
     on.cancel={if @is_won { session.show_title() }}
   >
     <h2>{headline(ending)}</h2>
@@ -53,22 +47,7 @@ pub view EndDialog(ending: Ending) {
         for feat in Feat.all { <FeatRow feat={feat}/> }
       </ul>
     }
-    <div class="choices">
-      <WaysBack is_suggested/>
-      if @next is some(next) {
-        <Button class="primary" autofocus on.press={session.play(next)}>
-          "On to {next.title}"
-        </Button>
-      }
-      <Button
-        class.primary={@is_won and @next is none}
-        autofocus={@is_won and @next is none}
-        on.press={session.play(session.level)}
-      >
-        if @is_won { "Play again" } else { "Try again" }
-      </Button>
-      <Button on.press={session.show_title()}>"All rivers"</Button>
-    </div>
+    <Choices choices={if @is_won { win_choices() } else { loss_choices() }}/>
   </Panel>
 }
 
@@ -91,13 +70,60 @@ view Panel(on.close, children: view(), ...dialog) {
   </dialog.Dialog>
 }
 
-view WaysBack(is_suggested: Bool = false) {
-  if session.can_go_back {
-    <Button class.primary={is_suggested} autofocus={is_suggested} on.press={session.go_back(:leap)}>
-      "Take back"
-    </Button>
-    <Button on.press={session.go_back(:trip)}>"Back to the den"</Button>
+type Deed = resume | go_back(Stretch) | play(Level) | show_title
+
+data Choice { key label: Text, deed: Deed }
+
+// The first choice is the one that's highlighted, and has the focus.
+view Choices(choices: [Choice]) {
+  <div class="choices">
+    for i, choice in choices {
+      is_suggested = i == 0
+      <Button
+        class.primary={is_suggested}
+        autofocus={is_suggested}
+        on.press={carry_out(choice.deed)}
+      >
+        {choice.label}
+      </Button>
+    }
+  </div>
+}
+
+fn carry_out(deed: Deed) {
+  match deed {
+    :resume => session.resume()
+    :go_back(stretch) => session.go_back(stretch)
+    :play(level) => session.play(level)
+    :show_title => session.show_title()
   }
+}
+
+fn pause_choices() -> List<Choice> {
+  [Choice { label: "Carry on", deed: :resume }] + ways_back() + ways_out("Start over")
+}
+
+fn loss_choices() -> List<Choice> { ways_back() + ways_out("Try again") }
+
+fn win_choices() -> List<Choice> {
+  next = session.level.next() else return ways_out("Play again")
+  [Choice { label: "On to {next.title}", deed: :play(next) }] + ways_out("Play again")
+}
+
+fn ways_back() -> List<Choice> {
+  if not session.can_go_back { return [] }
+  [
+    Choice { label: "Take back", deed: :go_back(:leap) },
+    Choice { label: "Back to the den", deed: :go_back(:trip) },
+  ]
+}
+
+// Each dialog has its own words for starting this river afresh.
+fn ways_out(afresh: Str) -> List<Choice> {
+  [
+    Choice { label: afresh, deed: :play(session.level) },
+    Choice { label: "All rivers", deed: :show_title },
+  ]
 }
 
 table headline(ending: Ending) -> Str {
