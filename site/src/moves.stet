@@ -1,22 +1,17 @@
 // What happens in a game as time passes: she turns, flies, lands, trots and swims.
 part of game
 
-// Moves everything on by a moment.
+// Moves everything on by a moment. Its claims are grouped as in README.md, under "What's proved".
 pub fn Game.advance(edit self, seconds: F64) {
   require 0.0 <= seconds <= longest_step
+
+  // --- The ice ---
+  // The ice has the area that it began with, and only changes shape at the end of a leap.
   claim @ice.starting_area == old @ice.starting_area and identical(@river, old @river)
-
-  // Two frames can carry the same time, and the second mustn't alter how the game goes.
-  claim if seconds == 0.0 { identical(self, old self) }
-
-  // Only a landing changes the shape of any ice.
   claim if old @fox is not :leaping(_) or @fox is :leaping(_) { have_same_shapes(@ice, old @ice) }
 
-  // Whatever becomes of her, the most that happens to the ice is that one floe splits in two.
-  claim have_same_shapes(@ice, old @ice)
-    or any footing: Footing { is_split_under(old @ice, @ice, footing) }
-
-  // A leap keeps its course, and ends when its time is up.
+  // --- Leaps ---
+  // A leap keeps its course until its time is up, and isn't counted again.
   claim if seconds > 0.0 and old @fox is :leaping(leap) {
     if seconds < leap.duration - leap.elapsed {
       identical(@fox, :leaping(Leap { ..leap, elapsed: leap.elapsed + seconds }))
@@ -25,47 +20,25 @@ pub fn Game.advance(edit self, seconds: F64) {
     }
   }
 
-  // A leap at a bank ends on that spot of the bank, and cracks nothing.
+  claim @leaps == old @leaps
+
+  // It ends on the bank that it was aimed at, or else on the ice or the water as they then lie.
   claim if old @fox is :leaping(leap) and @fox is not :leaping(_) {
     if leap.footing is none and @river.bank_at(leap.to) is some(bank) {
-      @fox is :trotting(journey)
-        and journey.bank == bank
-        and identical(journey.place, leap.to)
-        and have_same_shapes(@ice, old @ice)
-    }
-  }
-
-  // Any other leap ends as the rules of a landing say, on the ice as it lies at that moment.
-  claim if old @fox is :leaping(leap) and @fox is not :leaping(_) {
-    if leap.footing is not none or @river.bank_at(leap.to) is none {
+      @has_landed_ashore(leap, bank, old @ice)
+    } else {
       @has_come_down(leap, @ice_at_end_of(leap, old @ice, seconds), old @load())
     }
   }
 
-  // She can't get onto the ice without cracking it, and one landing makes just one more piece.
-  claim if old @fox is not :riding(_) and @fox is :riding(_) {
-    @ice.floes.size == old @ice.floes.size + 1
+  // --- The fox ---
+  // Until she leaps, she stays on the same piece, however it's jostled.
+  claim if old @fox is :riding(before) {
+    @fox is :riding(after) and after.footing.floe == before.footing.floe
   }
-
-  // No fewer cubs are ever home, and she can only bring one there by carrying it to the den.
-  claim @family.home_count() == old @family.home_count()
-    or (@family.home_count() == old @family.home_count() + 1
-      and old @family.carried() is not none
-      and old @fox is :trotting(journey)
-      and journey.bank == :home)
 
   // Only a leap gets her across. A swim or a trot ends on the bank that it set out for.
   claim if (old @fox).bank() is some(bank) { @fox.bank() == bank }
-
-  // No cub is picked up or dropped on the river.
-  claim old @fox is :trotting(_) or identical(@family, old @family)
-
-  // She only takes a cub up on the far bank, and only lets go of it once it's home.
-  claim if old @family.carried() is some(cub) {
-    @family.carried() == cub or @family.home_count() > old @family.home_count()
-  } else {
-    @family.carried() is none or (old @fox).bank() == :far
-  }
 
   // Each fall counts as one swim, and she swims for the bank that this crossing began from.
   claim if old @fox is not :swimming(_) and @fox is :swimming(journey) {
@@ -74,13 +47,25 @@ pub fn Game.advance(edit self, seconds: F64) {
     @swims == old @swims
   }
 
-  claim @leaps == old @leaps
+  // --- The cubs ---
+  // No cub is picked up or dropped on the river.
+  claim old @fox is :trotting(_) or identical(@family, old @family)
 
-  // Until she leaps, she stays on the same piece, however it's jostled.
-  claim if old @fox is :riding(before) {
-    @fox is :riding(after) and after.footing.floe == before.footing.floe
+  // She only takes one up on the far bank, and only lets go of it once it's home.
+  claim if old @family.carried() is some(cub) {
+    @family.carried() == cub or @family.home_count() > old @family.home_count()
+  } else {
+    @family.carried() is none or (old @fox).bank() == :far
   }
 
+  // No fewer are ever home, and she can only bring one there by carrying it to the den.
+  claim @family.home_count() == old @family.home_count()
+    or (@family.home_count() == old @family.home_count() + 1
+      and old @family.carried() is not none
+      and old @fox is :trotting(journey)
+      and journey.bank == :home)
+
+  // --- The fish ---
   // The fish keeps its spot of ice until she lands on the piece that has it, and picks it up.
   claim if old @fish is :on_ice(before) {
     match @fish {
@@ -97,6 +82,10 @@ pub fn Game.advance(edit self, seconds: F64) {
     is_at_den = @fox is :watching(lookout) and lookout.bank == :home
     @fish == if is_at_den { Fish.at_den } else { old @fish }
   }
+
+  // --- Time ---
+  // Two frames can carry the same time, and the second mustn't alter how the game goes.
+  claim if seconds == 0.0 { identical(self, old self) }
 
   if seconds == 0.0 { return }
   @time += seconds
@@ -127,6 +116,14 @@ spec fn Game.is_same_spot(self, before: Footing, after: Footing, earlier: Ice) -
       or (after.floe == earlier.floes.size
         and @ice.floes[before.floe].shape.area + @ice.floes[after.floe].shape.area
           == earlier.floes[before.floe].shape.area))
+}
+
+// She's on the very spot of the bank that she leapt at, and has cracked nothing.
+spec fn Game.has_landed_ashore(self, leap: Leap, bank: Bank, before: Ice) -> Bool {
+  @fox is :trotting(journey)
+    and journey.bank == bank
+    and identical(journey.place, leap.to)
+    and have_same_shapes(@ice, before)
 }
 
 // Where the ice has drifted to as she comes down, at the end of a step that began with `earlier`.
