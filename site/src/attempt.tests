@@ -1,7 +1,7 @@
 import ./floe { slab }
 import ./fracture { to_point }
 import ./game { aim_at, capacities, game_with }
-import ./ice { Footing, Ice }
+import ./ice { Ice, Spot }
 import ./level { Level }
 import ./plane { Vec, vec }
 import ./river { River }
@@ -197,9 +197,9 @@ fn expect_as_replayed(start: Game, steps: [Step]) {
 fn small_river() -> Game {
   floes = [-210.0, -70.0, 70.0, 210.0].map(y => slab(130, 130, vec(0, y)))
   river = River { half_width: 150.0, current: :wheel, speed: 20.0 }
-  Game(river, Ice(floes), [:pip, :sorrel, :pip], :on_ice(Footing {
+  Game(river, Ice(floes), [:pip, :sorrel, :pip], :on_ice(Spot {
     floe: 1,
-    paws: to_point(vec(65, 90)),
+    point: to_point(vec(65, 90)),
   }))
 }
 

@@ -19,13 +19,13 @@ test "it starts about halfway from the middle to the edge, and is still there te
   var game = each(Level.all).start()
   spot = spot_of_fish(game)
   floe = copy game.ice.floes[spot.floe]
-  outward = to_vec(spot.paws) - floe.center
+  outward = to_vec(spot.point) - floe.center
   expect floe.shape.covers(to_point(floe.center + outward * 1.9))
   expect not floe.shape.covers(to_point(floe.center + outward * 2.1))
 
   for _ in 0..200 { game.advance(0.05) }
   expect game.fish == :on_ice(spot)
-  expect distance(game.ice.place_of(spot), floe.to_river(to_vec(spot.paws))) > 10.0
+  expect distance(game.ice.place_of(spot), floe.to_river(to_vec(spot.point))) > 10.0
 }
 
 test "a floe of exactly 12 kg will do, and one that's just short of it won't" {
@@ -63,7 +63,7 @@ test "a crack in another floe leaves the fish alone, though the two shapes share
   var game = game_with_fish(vec(0, -180), [slab(100, 100, vec(0, -150)), slab(100, 100, vec(0, 0))])
   before = game.fish
   leap_to(edit game, vec(0, -5))
-  expect game.ice.floes[3].shape.covers(spot_of_fish(game).paws) and game.fish == before
+  expect game.ice.floes[3].shape.covers(spot_of_fish(game).point) and game.fish == before
 }
 
 test "she picks the fish up as she lands on its piece, and it adds a kilogram, cub or no cub" {
@@ -141,7 +141,7 @@ test "however often its ice is split, the fish keeps its spot, and the ice is as
   floes = [slab(150, 150, vec(0, 0), angle: 0.3), slab(60, 60, vec(0, -200)), spare_floe()]
   start = vec(F64(fish.0), F64(fish.1)).rotate(direction(0.3))
   var game = game_with(floes, fish: lying_at(start, floes)), twin = game_with(floes)
-  point = spot_of_fish(game).paws
+  point = spot_of_fish(game).point
   for (x, y) in aims {
     target = game.ice.floes[spot_of_fish(game).floe].motion.position + vec(F64(x), F64(y)) / 2.0
     takeoff = vec(-170, 3.0 * F64(x))
@@ -153,12 +153,11 @@ test "however often its ice is split, the fish keeps its spot, and the ice is as
       twin.advance(0.01)
       expect game.ice == twin.ice
       if game.fish == :carried {
-        expect game.fox is :riding(perch)
-          and game.ice.is_under(Footing { ..perch.footing, paws: point })
+        expect game.fox is :riding(perch) and game.ice.is_under(Spot { ..perch.footing, point })
         return
       }
 
-      expect spot_of_fish(game).paws == point and game.ice.is_under(spot_of_fish(game))
+      expect spot_of_fish(game).point == point and game.ice.is_under(spot_of_fish(game))
       expect distance(fish_place(game), before) < 2.0
     }
   }

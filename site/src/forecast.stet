@@ -2,7 +2,7 @@
 import ./floe { area_per_kilo, capacity_of }
 import ./fox { Leap }
 import ./game { Game }
-import ./ice { Footing }
+import ./ice { Spot }
 import ./outline { Crack, Outline }
 import ./plane { Vec }
 import ./river { Bank }
@@ -10,7 +10,7 @@ import ./river { Bank }
 pub type Landing = water | bank(Bank) | ice(Split)
 
 // `kept` is the piece that she'd be on, and `shed` is the other.
-pub data Split { footing: Footing, crack: Crack, kept: Outline, shed: Outline }
+pub data Split { footing: Spot, crack: Crack, kept: Outline, shed: Outline }
 
 pub fn Split.capacity(self) -> Int { capacity_of(@kept.area) }
 
@@ -26,7 +26,7 @@ pub fn forecast(game: Game) -> Forecast? {
       // `Game.advance` claims that such a leap ends on that bank.
       :bank(bank) => it.is_safe and leap.footing is none and game.river.bank_at(leap.to) == bank
       :ice(split) => leap.footing == split.footing
-        and split.kept.covers(split.footing.paws)
+        and split.kept.covers(split.footing.point)
         and split.kept.area + split.shed.area == game.ice.floes[split.footing.floe].shape.area
         and it.is_safe == (split.kept.area >= game.load() * area_per_kilo)
     }
@@ -46,6 +46,6 @@ pub fn forecast(game: Game) -> Forecast? {
 fn split_by(game: Game, leap: Leap) -> Split? {
   footing = try leap.footing
   crack = try game.ice.crack_from(leap.from, footing, after: leap.duration)
-  (kept, shed) = game.ice.floes[footing.floe].shape.split_under(crack, footing.paws)
+  (kept, shed) = game.ice.floes[footing.floe].shape.split_under(crack, footing.point)
   Split { footing, crack, kept, shed }
 }

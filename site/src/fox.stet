@@ -1,5 +1,5 @@
 // What the fox can be doing, and how quickly she does it.
-import ./ice { Footing }
+import ./ice { Spot }
 import ./plane { Vec, angle_of, distance, vec }
 import ./river { Bank }
 
@@ -44,10 +44,10 @@ pub data Journey { bank: Bank, place: Vec, goal: Vec }
 
 // On a floe, she faces `outward` from its middle, and walks in from the crack to her `stance`. Both
 // are in the floe's own frame.
-pub data Perch { footing: Footing, outward: F64, stance: Vec, spin: F64 = 0.0 }
+pub data Perch { footing: Spot, outward: F64, stance: Vec, spin: F64 = 0.0 }
 
 // `footing` is the ice that she's aiming for, if there is any.
-pub data Leap { from: Vec, to: Vec, footing: Footing?, duration: F64, elapsed: F64 = 0.0 }
+pub data Leap { from: Vec, to: Vec, footing: Spot?, duration: F64, elapsed: F64 = 0.0 }
 
 pub fn Leap.progress(self) -> F64 { min(@elapsed / @duration, 1.0) }
 

@@ -16,7 +16,7 @@ pub fn spare_floe() -> Floe { slab(100, 100, vec(0, 250)) }
 
 // A fish that lies at this place on the river, on the first of these floes.
 pub fn lying_at(place: Vec, floes: [Floe]) -> Fish {
-  :on_ice(Footing { floe: 0, paws: to_point(floes[0].to_shape(place)) })
+  :on_ice(Spot { floe: 0, point: to_point(floes[0].to_shape(place)) })
 }
 
 // The fish lies at this place, on the first floe.
@@ -96,7 +96,7 @@ pub fn finish_moving(edit game: Game) {
 
 pub fn capacities(game: Game) -> List<Int> { game.ice.floes.map(floe => floe.capacity()) }
 
-pub fn spot_of_fish(game: Game) -> Footing {
+pub fn spot_of_fish(game: Game) -> Spot {
   :on_ice(spot) = game.fish else panic("the fish isn't on the ice")
   spot
 }

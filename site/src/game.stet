@@ -4,7 +4,7 @@ import ./family { Cub, Family }
 import ./fish { Fish, fish_kilos }
 import ./fox { Fox, Journey, Leap, Lookout, Perch }
 import ./fracture { to_vec }
-import ./ice { Footing, Ice, have_same_shapes, is_split_under }
+import ./ice { Ice, Spot, have_same_shapes, is_split_under }
 import ./plane { Vec, angle_of, direction, distance, step_toward, turn_between, vec }
 import ./river { Bank, River }
 

@@ -93,7 +93,7 @@ test "she lands on the spot that she aimed at, though its floe is drifting" {
   floe.motion.velocity = vec(0, 60)
   var game = game_with([floe])
   leap_to(edit game, vec(0, -40))
-  expect game.fox is :riding(perch) and distance(to_vec(perch.footing.paws), vec(50, 10)) < 0.1
+  expect game.fox is :riding(perch) and distance(to_vec(perch.footing.point), vec(50, 10)) < 0.1
 }
 
 test "ice that drifts under a leap at open water catches her" {

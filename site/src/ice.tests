@@ -2,7 +2,7 @@ import math { pi }
 import ./floe { slab }
 import ./plane { vec }
 
-fn footing(ice: Ice, x: F64, y: F64) -> Footing {
+fn footing(ice: Ice, x: F64, y: F64) -> Spot {
   ice.footing_at(vec(x, y)) else panic("there's no footing")
 }
 
@@ -35,6 +35,6 @@ test "the crack follows the leap on a floe that lies at a slant" {
 test "she won't step off her floe" {
   ice = Ice([slab(40, 40, vec(0, 0))])
   start = footing(ice, 0, 0)
-  expect ice.step_from(start, vec(90, 20), 10).paws == to_point(vec(30, 20))
+  expect ice.step_from(start, vec(90, 20), 10).point == to_point(vec(30, 20))
   expect ice.step_from(start, vec(90, 20), 30) == start
 }

@@ -72,7 +72,7 @@ pub fn Game.advance(edit self, seconds: F64) {
       :on_ice(after) => @is_same_spot(before, after, old @ice)
       :carried => old @fox is :leaping(_)
         and @fox is :riding(perch)
-        and @is_same_spot(before, Footing { ..before, floe: perch.footing.floe }, old @ice)
+        and @is_same_spot(before, Spot { ..before, floe: perch.footing.floe }, old @ice)
       :at_den => false
     }
   }
@@ -104,14 +104,14 @@ pub fn Game.advance(edit self, seconds: F64) {
   }
 }
 
-spec fn Game.can_stand_on(self, footing: Footing) -> Bool {
+spec fn Game.can_stand_on(self, footing: Spot) -> Bool {
   @ice.is_under(footing) and @ice.floes[footing.floe].bears(@load())
 }
 
 // It's the same point of the same floe, or of a piece that has just broken off that floe.
-spec fn Game.is_same_spot(self, before: Footing, after: Footing, earlier: Ice) -> Bool {
+spec fn Game.is_same_spot(self, before: Spot, after: Spot, earlier: Ice) -> Bool {
   @ice.is_under(after)
-    and after.paws == before.paws
+    and after.point == before.point
     and (after.floe == before.floe
       or (after.floe == earlier.floes.size
         and @ice.floes[before.floe].shape.area + @ice.floes[after.floe].shape.area
@@ -209,7 +209,7 @@ fn Game.fly(edit self, leap: Leap, seconds: F64) {
   }
 }
 
-fn Game.land_on_ice(edit self, takeoff: Vec, footing: Footing) {
+fn Game.land_on_ice(edit self, takeoff: Vec, footing: Spot) {
   proved require @fox is :leaping(leap) and (leap.footing else footing) == footing
   proved require @ice.is_under(footing)
 
@@ -234,7 +234,7 @@ fn Game.land_on_ice(edit self, takeoff: Vec, footing: Footing) {
 }
 
 // She faces outward, and the floe starts to turn her the short way round to where she's going.
-fn Game.settle(edit self, footing: Footing) {
+fn Game.settle(edit self, footing: Spot) {
   proved require @can_stand_on(footing)
 
   // Picking up the fish mustn't sink her, so she leaves it if her piece has no kilogram to spare.
@@ -244,7 +244,7 @@ fn Game.settle(edit self, footing: Footing) {
   }
 
   center = @ice.floes[footing.floe].center
-  outward = to_vec(footing.paws) - center
+  outward = to_vec(footing.point) - center
   stance = center + outward.normalize_or_zero() * min(outward.length() / 2.0, 16.0)
   @fox = :riding(Perch { footing, outward: angle_of(outward), stance })
   onward = angle_of(vec(@destination().side, 0))

@@ -66,7 +66,7 @@ fn beside_fox(camera: Camera, game: Game, index: Size, radius: F64) -> Vec {
   floe = game.ice.floes[index]
   across = direction(game.facing() - floe.motion.angle).perpendicular()
   open_way = if game.fish is :on_ice(spot) and spot.floe == index {
-    floe.center - to_vec(spot.paws)
+    floe.center - to_vec(spot.point)
   } else {
     floe.hull.max_by(corner => corner.dot(across).abs()) else panic("a floe has corners")
   }

@@ -31,7 +31,7 @@ pub fn lie_of(camera: Camera, game: Game) -> Lie? {
       turn = game.ice.floes[spot.floe].motion.angle
       Lie {
         place: game.ice.place_of(spot),
-        angle: turn + angle_of(to_vec(spot.paws)) + pi / 2.0,
+        angle: turn + angle_of(to_vec(spot.point)) + pi / 2.0,
         size,
       }
     }

@@ -105,7 +105,7 @@ pub fn land_by_fish(edit twin: Twin, suits: fn(Int, Bool) -> Bool) {
   press(edit twin)
   pass_until(edit twin, game => {
     :ice(split) = forecast(game)?.landing else return false
-    split.footing.floe == spot.floe and suits(split.capacity(), split.kept.covers(spot.paws))
+    split.footing.floe == spot.floe and suits(split.capacity(), split.kept.covers(spot.point))
   })
 
   release(edit twin)
