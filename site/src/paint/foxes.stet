@@ -4,9 +4,9 @@ import browser
 import math { pi }
 import ./animal { Pose, cub_coat, paint_body, paint_head, vixen }
 import ./camera { Camera }
+import ./fish { Lie, carried_reach, carried_size, paint_fish }
 import ./land { den_place }
 import ./pen { Pen, fill_oval, placed, stroke_circle }
-import ./supper { Lie, carried_size, paint_fish }
 import ../family { Cub }
 import ../fox
 import ../game { Game }
@@ -69,9 +69,21 @@ pub fn paint_swimmer(pen: Pen, camera: Camera, game: Game) {
 }
 
 // The fish goes in her mouth, or across her back if a cub is there.
+fn has_fish_on_back(game: Game) -> Bool {
+  game.fish == :carried and game.family.carried() is not none
+}
+
+// From her spine to the outside of a hind paw.
+const paw_reach = 12.0
+
+// How far she and what she carries stick out to either side.
+pub fn fox_half_width(camera: Camera, game: Game) -> F64 {
+  if has_fish_on_back(game) { carried_reach(camera) } else { paw_reach }
+}
+
 fn paint_head_and_load(pen: Pen, camera: Camera, game: Game, pose: Pose) {
   if game.fish == :carried {
-    place = if game.family.carried() is none { pose.neck() + vec(16, 0) } else { vec(-7, 0) }
+    place = if has_fish_on_back(game) { vec(-7, 0) } else { pose.neck() + vec(16, 0) }
     paint_fish(pen, Lie { place, angle: pi / 2.0, size: carried_size(camera) / fox_scale })
   }
 

@@ -1,26 +1,32 @@
 // The numbers and names on the river. They're drawn in pixels, so they stay upright and legible.
 import browser
 import ./camera { Camera, top_inset }
-import ./foxes { waiting_place }
+import ./fish { lie_of, way_from_fish }
+import ./floes { soundness_of }
+import ./foxes { fox_half_width, waiting_place }
 import ./pen { Pen, fill }
-import ./supper { carried_reach, lie_of }
 import ../family { fox_kilos }
 import ../floe { Floe }
 import ../forecast { Forecast }
-import ../fracture { to_vec }
 import ../game { Game }
 import ../plane { Vec, direction, vec }
 
 const typeface = "ui-rounded, system-ui, sans-serif"
 
 // A floe's number, which fits within `radius` of its place. Both are in the river's units.
-pub data Label {
-  words: Text,
-  place: Vec,
-  radius: F64,
-  is_on_dark_ice: Bool,
-  is_ridden: Bool,
-  is_off_middle: Bool,
+pub data Label { words: Text, place: Vec, radius: F64, lettering: Lettering }
+
+pub table Lettering | color: Str | halo: Str? {
+  pale              | "#d7eefc"  | none
+  dark              | "#2f628c"  | none
+  haloed            | "#2f628c"  | "#f3f9fd"
+}
+
+// On a small floe, a number that's beside her or the fish can hang over the water, so it gets a
+// halo.
+fn lettering_on(floe: Floe, place: Vec, load: Int) -> Lettering {
+  if soundness_of(floe, load) == :thin { return :pale }
+  if place == floe.motion.position { :dark } else { :haloed }
 }
 
 fn number_size(camera: Camera) -> F64 { max(15.0 * camera.scale, 11.0) }
@@ -42,49 +48,32 @@ pub fn capacity_labels(camera: Camera, game: Game, outlook: Forecast?) -> List<L
       fish?.make_room(floe.motion.position, radius) else floe.motion.position
     }
 
-    is_off_middle = place != floe.motion.position
-    is_on_dark_ice = not floe.bears(game.load())
-    labels.push(Label {
-      words: "{floe.capacity()}",
-      place,
-      radius,
-      is_on_dark_ice,
-      is_ridden,
-      is_off_middle,
-    })
+    lettering = lettering_on(floe, place, game.load())
+    labels.push(Label { words: "{floe.capacity()}", place, radius, lettering })
   }
 
   labels
 }
 
-// From her spine to the outside of a hind paw.
-const fox_half_width = 12.0
-
-// She lies across the middle of her floe, so its number goes on whichever side has more ice. If
-// she has had to leave the fish lying there, it goes on the side away from that.
+// She lies across the middle of her floe, so its number goes on whichever side has more room.
 fn beside_fox(camera: Camera, game: Game, index: Size, radius: F64) -> Vec {
   floe = game.ice.floes[index]
   across = direction(game.facing() - floe.motion.angle).perpendicular()
-  open_way = if game.fish is :on_ice(spot) and spot.floe == index {
-    floe.center - to_vec(spot.point)
-  } else {
-    floe.hull.max_by(corner => corner.dot(across).abs()) else panic("a floe has corners")
-  }
-
+  open_way = way_from_fish(game, index) else furthest_corner(floe, across)
   side = if open_way.dot(across) < 0.0 { -across } else { across }
-  has_fish_on_back = game.fish == :carried and game.family.carried() is not none
-  half_width = if has_fish_on_back { carried_reach(camera) } else { fox_half_width }
-  floe.to_river(floe.center + side * (half_width + radius))
+  floe.to_river(floe.center + side * (fox_half_width(camera, game) + radius))
+}
+
+// The corner that sticks out furthest along this line, in either direction.
+fn furthest_corner(floe: Floe, line: Vec) -> Vec {
+  floe.hull.max_by(corner => corner.dot(line).abs()) else panic("a floe has corners")
 }
 
 pub fn paint_capacities(pen: Pen, camera: Camera, labels: [Label]) {
   pen.font = "700 {number_size(camera).to_fixed(0)}px {typeface}"
   for label in labels {
-    color = if label.is_on_dark_ice { "#d7eefc" } else { "#2f628c" }
-
-    // On a small floe, a number that's beside her or the fish can hang over the water.
-    halo = if label.is_off_middle and not label.is_on_dark_ice { "#f3f9fd" } else { none }
-    write(pen, label.words, camera.to_screen(label.place), color, halo: halo)
+    place = camera.to_screen(label.place)
+    write(pen, label.words, place, label.lettering.color, halo: label.lettering.halo)
   }
 }
 

@@ -31,7 +31,8 @@ test "the floe that she rides has its number beside her, even while she aims at 
 
   camera = Camera(each(vec(1280, 720), vec(320, 568)), game.river)
   label = capacity_labels(camera, game, forecast(game))[0]
-  expect label.is_ridden and label.words == "{game.ice.floes[0].capacity()}"
+  expect game.fox is :riding(perch) and perch.footing.floe == 0
+  expect label.words == "{game.ice.floes[0].capacity()}"
   expect (label.place - game.place()).cross(direction(game.facing())).abs() > label.radius + 10.0
 }
 
@@ -85,6 +86,7 @@ test "where she has had to leave the fish lying, her floe's number is on her oth
   for _ in 0..40 { game.advance(0.05) }
   label = capacity_labels(Camera(vec(320, 568), game.river), game, none)[0]
   middle = game.ice.floes[0].motion.position
-  expect label.is_ridden
+  expect game.fox is :riding(perch) and perch.footing.floe == 0
+  expect label.words == "6" and label.place != middle
   expect (label.place - middle).dot(game.ice.place_of(spot_of_fish(game)) - middle) <= 0.0
 }

@@ -1,18 +1,18 @@
 // Paints a whole frame, from the water up.
 import browser
 import ./aim
+import ./camera { Camera }
+import ./fish { lie_of, paint_fish }
+import ./floes { paint_floes }
 import ./flourishes { Flourish, paint_flourish }
-import ./sky
 import ./foxes
 import ./labels
-import ../forecast { Forecast, forecast }
-import ./camera { Camera }
-import ./floes { paint_floes }
 import ./land { paint_land }
 import ./light { Light }
 import ./pen { Pen, look_through, use_pixels }
-import ./supper { lie_of, paint_fish }
+import ./sky
 import ./water { paint_current, paint_water }
+import ../forecast { Forecast, forecast }
 import ../game { Game }
 import ../plane { vec }
 import ../river { River }
@@ -66,7 +66,7 @@ pub fn Painter.paint(self, game: Game, fox_facing: F64, flourishes: [Flourish]) 
 
   look_through(pen, camera, setting.density)
   paint_river(pen, setting, game, outlook)
-  if lie_of(camera, game) is some(fish) { paint_fish(pen, fish) }
+  if lie_of(camera, game) is some(lie) { paint_fish(pen, lie) }
 
   use_pixels(pen, setting.density)
   numbers = labels.capacity_labels(camera, game, outlook)

@@ -219,8 +219,14 @@ test "each floe that bears her has dark writing across its middle" {
   }
 }
 
-fn numbers_on(twin: Twin) -> List<Label> {
-  capacity_labels(camera_of(twin), twin.game, forecast(twin.game))
+// The numbers are in the order of the floes, and a floe that bears less than 6 kg has none.
+fn number_of_her_floe(twin: Twin) -> Label {
+  :riding(perch) = twin.game.fox else panic("she isn't on a floe")
+  floes = twin.game.ice.floes
+  numbers = capacity_labels(camera_of(twin), twin.game, forecast(twin.game))
+  number = numbers[floes[..perch.footing.floe].count(floe => floe.bears(6))]
+  expect number.words == "{floes[perch.footing.floe].capacity()}"
+  number
 }
 
 test "the floe that she rides has a number, which she doesn't cover" {
@@ -229,7 +235,7 @@ test "the floe that she rides has a number, which she doesn't cover" {
   for leaps in 1..=3 {
     play_until(edit twin, game => game.leaps == leaps and game.fox is :riding(_))
     pass(edit twin, 30)
-    number = numbers_on(twin).first_where(it => it.is_ridden) else panic("it has no number")
+    number = number_of_her_floe(twin)
     colors = [0.2, 0.4, 0.6, 0.8]
       .flat_map(share => around(number.place, number.radius * share))
       .map(place => color_at(twin, place))

@@ -49,6 +49,12 @@ pub fn Lie.make_room(self, place: Vec, radius: F64) -> Vec {
   on_spine + ((place - on_spine).normalize() else along.perpendicular()) * room
 }
 
+// The way from the fish to the middle of this floe, in its shape's frame, if the fish lies on it.
+pub fn way_from_fish(game: Game, floe: Size) -> Vec? {
+  :on_ice(spot) = game.fish else return none
+  if spot.floe == floe { game.ice.floes[floe].center - to_vec(spot.point) } else { none }
+}
+
 pub fn paint_fish(pen: Pen, lie: Lie) {
   placed(pen, lie.place, lie.angle, lie.size, () => {
     pen.line_join = :round
