@@ -3,11 +3,11 @@ import browser
 import ./floes { on_floe, trace_outline }
 import ./foxes { waiting_place }
 import ./labels { Label }
-import ./pen { Pen, fill, fill_circle, placed, stroke, stroke_circle, stroke_line }
+import ./pen { Pen, fill, fill_circle, stroke, stroke_circle, stroke_line }
 import ../forecast { Forecast, Split }
 import ../fox
 import ../game { Game }
-import ../plane { Vec, direction, distance, vec }
+import ../plane { direction, distance, vec }
 
 pub const safe_color = "#17b877"
 pub const unsafe_color = "#f2465a"

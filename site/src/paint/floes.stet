@@ -1,10 +1,10 @@
 // The ice. Its color tells how it would take a landing, with the load that she has now.
 import browser
 import ./camera { Camera }
-import ./pen { Pen, fill, fill_oval, placed, stroke, stroke_line }
+import ./pen { Pen, fill, placed, stroke }
 import ../floe { Floe }
 import ../outline { Outline, grains }
-import ../plane { Vec, direction, scatter, vec }
+import ../plane { Vec, scatter, vec }
 
 // Sound ice could be halved and still bear her. Fragile ice bears her, but wouldn't if it were
 // halved.

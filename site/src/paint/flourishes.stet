@@ -4,7 +4,7 @@ import math { tau }
 import ./camera { Camera }
 import ./pen { Pen, fill, fill_circle, placed, stroke_circle, stroke_line }
 import ../game { Event }
-import ../plane { Vec, direction, scatter, vec }
+import ../plane { Vec, direction, scatter }
 
 const lifetime = 1.3
 

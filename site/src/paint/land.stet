@@ -3,7 +3,7 @@ import browser
 import math { tau }
 import ./camera { Camera }
 import ./light { Light }
-import ./pen { Pen, fill_circle, fill_oval, fill_polygon, placed, stroke_line }
+import ./pen { Pen, fill_circle, fill_oval, fill_polygon, stroke_line }
 import ../plane { Vec, direction, distance, scatter, vec }
 import ../river { Bank, River, half_length }
 
